@@ -1,0 +1,51 @@
+// The rules of a tide as the brief words them, each proved for every reef and every current.
+//
+// reef.stet looks upstream from each rock. These look downstream from each coral, as a player does.
+import ./grid { Current, Spot }
+import ./reef { Reef }
+
+// There's a coral at `from`, and the first bare rock downstream of it is `distance` spaces away,
+// which is within its range.
+spec fn sends_larva(reef: Reef, current: Current, from: Spot, distance: Int) -> Bool {
+  reef.at(from) is :coral(kind)
+    and 1 <= distance <= kind.range
+    and reef.at(from.downstream(current, distance)) == :bare
+    and every nearer in 1..distance { reef.at(from.downstream(current, nearer)) != :bare }
+}
+
+spec fn gets_larva(reef: Reef, current: Current, rock: Spot, distance: Int) -> Bool {
+  sends_larva(reef, current, rock.upstream(current, distance), distance)
+}
+
+// A settled rock never changes color, water stays water, and no rock washes away.
+pub proof fn only_bare_rock_changes(reef: Reef, current: Current, spot: Spot) {
+  claim if reef.at(spot) != :bare { reef.after(current).at(spot) == reef.at(spot) }
+  claim if reef.at(spot) == :bare { reef.after(current).at(spot) != :water }
+}
+
+// Every living coral seeds the first bare rock in its range, though a rival may win it.
+pub proof fn every_coral_takes_part(reef: Reef, current: Current, from: Spot, distance: Int) {
+  require sends_larva(reef, current, from, distance)
+  claim reef.after(current).at(from.downstream(current, distance)) is :coral(_)
+}
+
+// When larvae compete, the one that traveled the shortest distance wins.
+pub proof fn shortest_trip_wins(reef: Reef, current: Current, rock: Spot, distance: Int) {
+  require gets_larva(reef, current, rock, distance)
+  require every nearer in 1..distance { not gets_larva(reef, current, rock, nearer) }
+  claim reef.after(current).at(rock) == reef.at(rock.upstream(current, distance))
+}
+
+// A rock is only settled by a larva from a coral that was alive before the tide.
+pub proof fn no_coral_without_a_larva(reef: Reef, current: Current, rock: Spot) {
+  require reef.after(current).at(rock) != reef.at(rock)
+  claim any distance in 1..=4 { gets_larva(reef, current, rock, distance) }
+}
+
+// Each coral seeds at most one rock: two rocks that are settled in one tide have different parents.
+pub proof fn one_rock_for_each_coral(reef: Reef, current: Current, a: Spot, b: Spot) {
+  require a != b and reef.at(a) == :bare and reef.at(b) == :bare
+  claim if reef.parent_of(a, current) is some(of_a) and reef.parent_of(b, current) is some(of_b) {
+    a.upstream(current, of_a.distance) != b.upstream(current, of_b.distance)
+  }
+}
