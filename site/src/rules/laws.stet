@@ -49,3 +49,21 @@ pub proof fn one_rock_for_each_coral(reef: Reef, current: Current, a: Spot, b: S
     a.upstream(current, of_a.distance) != b.upstream(current, of_b.distance)
   }
 }
+
+// However many tides follow, a settled rock keeps its color.
+pub proof fn corals_last(reef: Reef, currents: [Current], spot: Spot) {
+  require reef.at(spot) is :coral(_)
+  claim reef.after_all(currents).at(spot) == reef.at(spot)
+
+  if currents.size > 0 { corals_last(reef.after(currents[0]), currents[1..], spot) }
+}
+
+// The reef after one more move is the reef before it, after that one tide.
+pub proof fn one_tide_for_each_move(reef: Reef, moves: [Current], current: Current) {
+  require moves.size < Size.max_items()
+  claim reef.after_all(moves + [current]) == reef.after_all(moves).after(current)
+
+  if moves.size > 0 {
+    one_tide_for_each_move(reef.after(moves[0]), moves[1..], current)
+  }
+}

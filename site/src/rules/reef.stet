@@ -83,3 +83,31 @@ pub fn Reef.rocks(self) -> List<Spot> {
 pub fn Reef.bare_count(self) -> Int { @rows.sum(cells => cells.count(cell => cell == :bare)) }
 
 pub fn Reef.coral_count(self) -> Int { @rows.sum(cells => cells.count(cell => cell is :coral(_))) }
+
+fn Reef.first_bare_rock(self) -> Spot? {
+  claim if result is some(rock) { @at(rock) == :bare }
+  claim if result is none {
+    every spot: Spot { @at(spot) != :bare }
+  }
+
+  for row, cells in @rows {
+    if cells.find(:bare) is some(column) { return Spot { column, row } }
+  }
+
+  none
+}
+
+pub fn Reef.is_covered(self) -> Bool {
+  claim result == every spot: Spot { @at(spot) != :bare }
+
+  @first_bare_rock() is none
+}
+
+pub fn Reef.has_in_row(self, cell: Cell, row: Int) -> Bool {
+  0 <= row < @rows.size and @rows[row].has(cell)
+}
+
+pub fn Reef.after_all(self, currents: [Current]) -> Reef {
+  first = currents.first() else return self
+  @after(first).after_all(currents[1..])
+}

@@ -1,0 +1,49 @@
+// One attempt at a puzzle. Only the currents are kept, and the reef is worked out from them.
+import ./grid { Current, Spot }
+import ./puzzle { Puzzle, is_restored }
+import ./reef { Reef }
+
+pub type Status = playing | restored | misplaced | out_of_tides
+
+pub type Game { pub readonly puzzle: Puzzle, pub readonly moves: List<Current> }
+  claim @moves.size <= @puzzle.tide_limit()
+
+pub fn Game.new(take puzzle: Puzzle) -> Game { Game { puzzle, moves: [] } }
+
+pub fn Game.reef(self) -> Reef { @puzzle.start.after_all(@moves) }
+
+pub fn Game.tides_left(self) -> Int { @puzzle.tide_limit() - @moves.size }
+
+pub fn Game.status(self) -> Status {
+  spec is_covered = every spot: Spot { @reef().at(spot) != :bare }
+  spec has_every_mark = every mark in @puzzle.marks {
+    any column: Int {
+      @reef().at(Spot { column, row: mark.row }) == :coral(mark.kind)
+    }
+  }
+
+  claim (result == :restored) == (is_covered and has_every_mark)
+  claim (result == :playing) == (not is_covered and @tides_left() > 0)
+
+  reef = @reef()
+  if is_restored(reef, @puzzle.marks) { return :restored }
+  if reef.is_covered() { return :misplaced }
+  if @tides_left() > 0 { :playing } else { :out_of_tides }
+}
+
+// A current that would settle nothing is refused, so that a slip doesn't cost a tide.
+pub fn Game.play(edit self, current: Current) -> Bool {
+  spec before = old @reef()
+  claim result == (old @status() == :playing and before.after(current) != before)
+  claim if result { @moves == old @moves + [current] } else { identical(self, old self) }
+  claim @puzzle == old @puzzle
+
+  reef = @reef()
+  if @status() != :playing or reef.after(current) == reef { return false }
+  @moves.push(current)
+  true
+}
+
+pub fn Game.undo(edit self) { _ = @moves.pop() }
+
+pub fn Game.restart(edit self) { @moves.clear() }

@@ -1,0 +1,57 @@
+import ./puzzle { Mark }
+import ./sketch
+
+// Whichever kind is carried into the middle column first takes the bottom rock.
+fn race() -> Game {
+  start = sketch.read("B o S\n. o .")
+  marks = [Mark { kind: :brain, row: 1 }]
+  Game(Puzzle.of(start, marks, [:right, :down]) else panic("the race has no solution"))
+}
+
+fn played(currents: [Current]) -> Game {
+  var game = race()
+  for current in currents { _ = game.play(current) }
+  game
+}
+
+test "a puzzle is refused unless its own currents restore it" {
+  start = sketch.read("B o S\n. o .")
+  marks = [Mark { kind: :brain, row: 1 }]
+  expect Puzzle.of(start, marks, [:right]) is none
+  expect Puzzle.of(start, marks, [:left, :down]) is none
+  expect Puzzle.of(start, [Mark { kind: :brain, row: 2 }], [:right, :down]) is none
+}
+
+test "a reef is restored once it's covered and its marks are reached" {
+  expect played([:right]).status() == :playing
+  expect played([:right, :down]).status() == :restored
+}
+
+test "covering the reef with the wrong kind doesn't restore it" {
+  game = played([:left, :down])
+  expect game.status() == :misplaced
+  expect game.puzzle.marks[0].progress(game.reef()) == :missed
+}
+
+test "a current that settles nothing costs no tide" {
+  expect played([:up, :down]).tides_left() == 3
+}
+
+test "there's one spare tide, and none after it" {
+  // Going down first lets each current across serve all three rows.
+  start = sketch.read("o B o\n. o .\no o o")
+  puzzle = Puzzle.of(start, [], [:down, :down, :left, :right]) else panic("it has no solution")
+  var game = Game(puzzle)
+  for current in [Current.left, :right, :down, :down, :left] { expect game.play(current) }
+  expect game.status() == :out_of_tides
+  expect not game.play(:right)
+}
+
+test "undo takes back one move, and restart takes back all" {
+  var game = played([:right, :down])
+  game.undo()
+  expect sketch.write(game.reef()) == "B B S\n. o ."
+  game.restart()
+  game.undo()
+  expect game == race()
+}

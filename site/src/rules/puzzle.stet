@@ -1,0 +1,48 @@
+// A reef to restore, with its target.
+import ./grid { Current, Spot }
+import ./reef { Kind, Reef }
+
+// A player gets this many more tides than the puzzle's own solution takes.
+pub const spare_tides = 1
+
+// At least one coral of this kind has to live in this row.
+pub data Mark { kind: Kind, row: Int }
+
+// A mark is missed once its row has no bare rock left for its kind to settle.
+pub type Progress = open | reached | missed
+
+pub fn Mark.progress(self, reef: Reef) -> Progress {
+  claim (result == :reached)
+    == any column: Int { reef.at(Spot { column, row: @row }) == :coral(@kind) }
+  claim if result == :missed {
+    every column: Int { reef.at(Spot { column, row: @row }) != :bare }
+  }
+
+  if reef.has_in_row(:coral(@kind), @row) { return :reached }
+  if reef.has_in_row(:bare, @row) { :open } else { :missed }
+}
+
+pub fn is_restored(reef: Reef, marks: [Mark]) -> Bool {
+  reef.is_covered() and marks.all(mark => mark.progress(reef) == :reached)
+}
+
+// Every target comes from a real sequence of currents on that reef. Only Puzzle.of can make one.
+pub type Puzzle {
+  pub readonly start: Reef,
+  pub readonly marks: List<Mark>,
+  pub readonly solution: List<Current>,
+}
+  claim is_restored(@start.after_all(@solution), @marks)
+
+// This is none unless the currents really do restore the reef.
+pub fn Puzzle.of(start: Reef, marks: [Mark], solution: [Current]) -> Puzzle? {
+  claim (result is not none) == is_restored(start.after_all(solution), marks)
+
+  if not is_restored(start.after_all(solution), marks) { return none }
+  Puzzle { start, marks, solution }
+}
+
+// A pearl is for taking no more tides than this.
+pub fn Puzzle.par(self) -> Int { @solution.size }
+
+pub fn Puzzle.tide_limit(self) -> Int { @par() + spare_tides }
