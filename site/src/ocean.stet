@@ -2,9 +2,10 @@
 import browser
 import ./atlas/atlas
 import ./picture/layout { Area, Layout }
-import ./picture/scene { draw_scene }
+import ./picture/scene { Scene }
+import ./picture/sprites { Sprites }
 
-const puzzle = atlas.charts[15].puzzle
+const puzzle = atlas.charts[16].puzzle
 
 pub view Ocean() {
   <canvas class="ocean" role="img" aria-label="The reef" on.mount={await animate(element)}></canvas>
@@ -12,12 +13,15 @@ pub view Ocean() {
 
 fn animate(canvas: HTMLCanvasElement) {
   pen = canvas.get_context("2d") else return
+  var sprites = Sprites()
   loop {
     now = await Window.next_frame()
     layout = measure(canvas) else continue
     density = sharpen(canvas, layout)
     pen.set_transform(density, 0, 0, density, 0, 0)
-    draw_scene(pen, layout, puzzle, now / 1000.0)
+    sprites.fit(layout.tile * density)
+    reef = puzzle.start.after_all(puzzle.solution[..3])
+    Scene { layout, reef, marks: puzzle.marks, time: now / 1000.0 }.draw(pen, edit sprites)
   }
 }
 

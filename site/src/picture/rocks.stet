@@ -4,14 +4,16 @@ import math { tau }
 import ../rules/reef { Kind }
 import ./paint { Pen, fill_oval, mix, scatter, tone, trace_blob, vertical_fade }
 
-// A bare rock is bone white, and a settled one is stained by its coral.
+// A bare rock is bone white. A settled one is dark and low, so that its coral stands out.
 pub fn draw_rock(pen: Pen, settler: Kind?, variant: Int) {
   pen.fill_style = "rgb(0 5 16 / 0.4)"
   fill_oval(pen, 0.0, 0.34, 0.4, 0.11)
 
-  shades: List<Text> = match settler {
-    some(kind) => [tone(kind, 30), tone(kind, 21), tone(kind, 12)]
-    none => ["#f6f3ea", "#cfd3d2", "#7f909d"]
+  var shades: List<Text> = ["#f6f3ea", "#cfd3d2", "#7f909d"]
+  if settler is some(kind) {
+    shades = [tone(kind, 44), "#3b4d68", "#1d2c46"]
+    pen.translate(0, 0.2)
+    pen.scale(1, 0.52)
   }
 
   pen.fill_style = vertical_fade(pen, -0.3, 0.42, shades)

@@ -8,6 +8,9 @@ pub const spare_tides = 1
 // At least one coral of this kind has to live in this row.
 pub data Mark { kind: Kind, row: Int }
 
+// Each row is a meter deeper than the one above it.
+pub fn depth_of(row: Int) -> Int { row + 1 }
+
 // A mark is missed once its row has no bare rock left for its kind to settle.
 pub type Progress = open | reached | missed
 
