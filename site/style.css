@@ -50,3 +50,164 @@ body { background: #07182e }
 }
 
 .board { grid-area: board }
+
+/* picture/paint.stet gives the kinds these same hues. */
+.brain { --kind: hsl(42 92% 70%) }
+.staghorn { --kind: hsl(352 92% 76%) }
+.fan { --kind: hsl(280 92% 80%) }
+.pipe { --kind: hsl(148 68% 70%) }
+
+.coral-icon { width: 2rem; height: 2rem; flex: none }
+
+/* The panel */
+
+.panel {
+  grid-area: panel;
+  align-self: center;
+  display: grid;
+  gap: 0.9rem;
+  padding: 1.25rem 1.25rem 0.75rem;
+  border: 1px solid var(--edge);
+  border-radius: 22px;
+  background: var(--glass);
+  box-shadow: 0 18px 50px rgb(0 10 30 / 0.3);
+}
+
+.title { display: grid; gap: 0.2rem; margin: 0 }
+.title h2 { margin: 0; font: 500 1.8rem / 1.15 var(--font-heading) }
+.title p { margin: 0; color: var(--soft-ink); font-size: 0.9rem; line-height: 1.4 }
+
+.goals, .tides ol { margin: 0; padding: 0; list-style: none }
+.goals { padding-block: 0.5rem; border-block: 1px solid var(--edge) }
+.goals li { display: flex; align-items: center; gap: 0.5rem; min-height: 2.2rem; margin: 0 }
+.goals .name, .goals strong { white-space: nowrap; font-size: 0.9rem }
+.goals small { color: var(--soft-ink); white-space: nowrap }
+.goals strong { display: flex; align-items: center; gap: 0.35rem; margin-left: auto }
+.goal strong { color: var(--kind) }
+.goal.missed strong { color: var(--soft-ink); text-decoration: line-through }
+.cover progress { flex: 1; min-width: 0; background: var(--edge) }
+.cover progress::-webkit-progress-bar { background: none }
+.cover strong { justify-content: end; min-width: 3.6rem; font-variant-numeric: tabular-nums }
+
+.helm { display: grid; gap: 0.6rem }
+
+.tides { display: flex; align-items: center; justify-content: space-between; gap: 0.5rem }
+.tides p { margin: 0; font-size: 0.9rem; font-weight: 600; white-space: nowrap }
+.tides ol { display: flex; flex: 1; gap: 0.2rem; min-width: 0 }
+
+.tides li {
+  display: grid;
+  place-items: center;
+  flex: 0 1 1.7rem;
+  aspect-ratio: 1;
+  align-self: center;
+  margin: 0;
+  border: 1.5px solid #7fe0e4;
+  border-radius: 50%;
+  font-size: 0.8rem;
+  transition: background-color 0.3s;
+}
+
+.tides .spare { border-style: dashed; border-color: var(--soft-ink) }
+.tides .spent { background: #7fe0e4; color: #08203a }
+.tides .spare.spent { background: var(--soft-ink) }
+
+.currents {
+  display: grid;
+  grid-template: ". up ." 3.1rem "left down right" 3.1rem / 1fr 1fr 1fr;
+  gap: 0.4rem;
+}
+
+.currents .left { grid-area: left }
+.currents .up { grid-area: up }
+.currents .down { grid-area: down }
+.currents .right { grid-area: right }
+
+.currents button {
+  height: 100%;
+  border: 1px solid rgb(160 240 245 / 0.45);
+  background: linear-gradient(#1b8797, #10607c);
+  color: white;
+  font-size: 1.5rem;
+  touch-action: manipulation;
+  transition: filter 0.15s, scale 0.1s;
+}
+
+.currents button:active { scale: 0.95 }
+
+@media (hover: hover) {
+  .currents button:hover { filter: brightness(1.25) }
+}
+
+/* The outcome is as tall as the currents and the advice that it replaces, so that nothing jumps. */
+.advice {
+  display: grid;
+  place-items: center;
+  min-height: 2.4rem;
+  margin: 0;
+  color: #ffe6a8;
+  font-size: 0.875rem;
+  line-height: 1.2rem;
+  text-align: center;
+}
+
+.outcome {
+  display: grid;
+  align-content: center;
+  gap: 0.4rem;
+  min-height: 9.6rem;
+  text-align: center;
+  animation: surface 0.5s ease-out;
+}
+
+.outcome h3 { margin: 0; font: italic 500 1.5rem / 1.2 var(--font-heading) }
+.outcome p { margin: 0; color: var(--soft-ink); font-size: 0.875rem; line-height: 1.2rem }
+.outcome .primary { min-height: 2.6rem }
+
+@keyframes surface {
+  from { opacity: 0; translate: 0 0.5rem }
+}
+
+.tools { display: flex; justify-content: space-around }
+.tools button { padding-inline: 0.6rem }
+
+/* On a narrow screen, the parts of the panel go above and below the board. */
+@media (max-width: 760px) and (orientation: portrait), (max-width: 560px) {
+  .stage {
+    grid-template: "masthead" auto "title" auto "board" minmax(15rem, 1fr) "goals" auto "helm" auto / minmax(0, 1fr);
+    gap: 0;
+    padding: 0.35rem 0 0;
+  }
+
+  .masthead, .title { padding-inline: 0.9rem }
+  .masthead h1 { font-size: 1.1rem }
+  .panel { display: contents }
+  .title { grid-area: title; padding-bottom: 0.6rem }
+  .title h2 { font-size: 1.4rem }
+  .title p { color: var(--ink); font-size: 0.85rem }
+
+  .goals {
+    grid-area: goals;
+    display: flex;
+    flex-wrap: wrap;
+    justify-content: space-evenly;
+    padding: 0.5rem 0.6rem 0;
+    border-bottom: 0;
+    border-radius: 20px 20px 0 0;
+    background: var(--glass);
+  }
+
+  .goals .goal { display: grid; grid-template-columns: auto auto; gap: 0 0.2rem; line-height: 1.15 }
+  .goal .coral-icon { grid-row: 1 / 3; width: 1.6rem; height: 1.6rem }
+  .goal .name { position: absolute; clip-path: inset(50%) }
+  .goals .goal strong { grid-area: 1 / 2; gap: 0.15rem; font-size: 0.78rem }
+  .goals .cover { flex-basis: 100%; min-height: 1.9rem; padding-inline: 0.3rem }
+  .helm { grid-area: helm; gap: 0.35rem; padding: 0 0.9rem 0.4rem; background: var(--glass) }
+  .currents { grid-template: "left up down right" 3.5rem / 1fr 1fr 1fr 1fr; margin-top: 0.4rem }
+  .outcome { gap: 0.15rem; min-height: 6.65rem }
+  .outcome h3 { font-size: 1.2rem }
+}
+
+@media (prefers-reduced-motion: reduce) {
+  .outcome { animation: none }
+}

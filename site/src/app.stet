@@ -1,4 +1,8 @@
-import ./ocean { Ocean }
+import ./play
+import ./views/controls { Currents, Tides, Tools }
+import ./views/goals { Goals }
+import ./views/ocean { Ocean }
+import ./views/outcome { Advice, Outcome }
 
 view Page() {
   <main class="stage dark">
@@ -7,5 +11,26 @@ view Page() {
       <h1>"Color the Reef Again"</h1>
     </header>
     <div class="board"></div>
+    <Panel/>
   </main>
+}
+
+view Panel() {
+  <div class="panel">
+    <hgroup class="title">
+      <h2>{play.chart.name}</h2>
+      <p class="note">{play.chart.note}</p>
+    </hgroup>
+    <Goals/>
+    <div class="helm">
+      <Tides/>
+      if play.is_over {
+        <Outcome/>
+      } else {
+        <Currents/>
+        <Advice/>
+      }
+      <Tools/>
+    </div>
+  </div>
 }

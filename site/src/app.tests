@@ -1,10 +1,52 @@
-import test_tabs { css, open_tab, wait }
+import test_tabs { css, wait }
+import ./helpers { advice, open_page, send, tides_left }
 
 with test_tabs
 
 test "the reef is drawn in blue water" {
-  tab = open_tab("/")
-  wait(100ms)
+  tab = open_page("/")
+  wait(1s)
   water = tab.color_at(css(".ocean"), 20.0, 300.0)
   expect water.b > water.r + 20 and water.a == 255
+}
+
+test "the goals and the tides follow the game to its end" {
+  tab = open_page("/")
+  expect tab.texts(css(".goal")) == ["Brain coral range 1 to 4 m", "Staghorn range 2 to 2 m"]
+  expect tab.texts(css(".cover strong")) == ["2 of 12"]
+  expect tides_left(tab) == "4 tides left"
+
+  send(tab, "down left")
+  expect tab.texts(css(".goal .sr-only")) == ["reached", "reached"]
+  expect tab.texts(css(".cover strong")) == ["8 of 12"]
+  expect tab.texts(css(".tides .spent")) == ["down", "left"]
+  expect tides_left(tab) == "2 tides left"
+
+  send(tab, "right")
+  expect tab.is_visible("Reef restored") and tides_left(tab) == "1 tide left"
+}
+
+test "a current that reaches nothing says so, and costs nothing" {
+  tab = open_page("/")
+  send(tab, "up")
+  expect advice(tab) == "No bare rock is in range going up, so no tide was spent."
+  expect tides_left(tab) == "4 tides left"
+  send(tab, "down")
+  expect advice(tab) == ""
+}
+
+test "Undo takes back one tide, and Restart takes back all" {
+  tab = open_page("/")
+  expect tab.is_disabled("Undo") and tab.is_disabled("Restart")
+  send(tab, "left right down")
+  tab.click("Undo")
+  expect tab.texts(css(".cover strong")) == ["6 of 12"] and not tab.is_visible("Reef restored")
+  tab.click("Restart")
+  expect tab.texts(css(".cover strong")) == ["2 of 12"] and tides_left(tab) == "4 tides left"
+}
+
+test "a second click on the last current does nothing" {
+  tab = open_page("/")
+  send(tab, "left right down down")
+  expect tab.is_visible("Reef restored") and tides_left(tab) == "1 tide left"
 }

@@ -3,12 +3,14 @@ import ./chart { Chart, chart }
 pub const charts: List<Chart> = [
   chart(
     "First Light",
-    "Pick a current, and each coral seeds the next bare rock that way. Cover all six rocks.",
+    "Pick a current, and every coral seeds the next bare rock that way. Cover them all.",
     """
-      o B o
-      o o o
+      . . . o S o
+      . . . o o o
+      o B o . . .
+      o o o . . .
       """,
-    [(:brain, 2)],
+    [(:brain, 4), (:staghorn, 2)],
     [:down, :left, :right],
   ),
   chart(

@@ -1,11 +1,9 @@
 // The canvas, which fills the window behind the controls, and the loop that draws on it.
 import browser
-import ./atlas/atlas
-import ./picture/layout { Area, Layout }
-import ./picture/scene { Scene }
-import ./picture/sprites { Sprites }
-
-const puzzle = atlas.charts[16].puzzle
+import ../picture/layout { Area, Layout }
+import ../picture/scene { Scene }
+import ../picture/sprites { Sprites }
+import ../play
 
 pub view Ocean() {
   <canvas class="ocean" role="img" aria-label="The reef" on.mount={await animate(element)}></canvas>
@@ -20,8 +18,10 @@ fn animate(canvas: HTMLCanvasElement) {
     density = sharpen(canvas, layout)
     pen.set_transform(density, 0, 0, density, 0, 0)
     sprites.fit(layout.tile * density)
-    reef = puzzle.start.after_all(puzzle.solution[..3])
-    Scene { layout, reef, marks: puzzle.marks, time: now / 1000.0 }.draw(pen, edit sprites)
+    Scene { layout, reef: play.reef, marks: play.game.puzzle.marks, time: now / 1000.0 }.draw(
+      pen,
+      edit sprites,
+    )
   }
 }
 
@@ -36,7 +36,7 @@ fn measure(canvas: HTMLCanvasElement) -> Layout? {
     height: part.height,
   }
 
-  Layout(whole.width, whole.height, board, puzzle.start.width(), puzzle.start.height())
+  Layout(whole.width, whole.height, board, play.reef.width(), play.reef.height())
 }
 
 // Matches the canvas to the screen, and returns how many of its pixels there are to a CSS pixel.

@@ -1,0 +1,20 @@
+// Steps that the page tests share.
+import test_tabs { BrowserTab, css, open_blank_tab, wait }
+
+// Every frame paints the whole canvas, so the tests take few of them.
+pub fn open_page(address: Str) -> BrowserTab {
+  tab = open_blank_tab()
+  tab.set_frame_rate(5)
+  tab.visit(address)
+  tab
+}
+
+// Clicks currents, as in "down left", and waits until the water is still.
+pub fn send(tab: BrowserTab, currents: Str) {
+  for current in currents.words() { tab.click("Current {current}") }
+  wait(2s)
+}
+
+pub fn tides_left(tab: BrowserTab) -> Text { tab.texts(css(".tides p")).join("") }
+
+pub fn advice(tab: BrowserTab) -> Text { tab.texts(css(".advice")).join("") }

@@ -1,0 +1,58 @@
+// The tides that are left, the four currents, and the buttons that take moves back.
+import icons { Icon }
+import ../play
+import ../rules/grid { Current }
+
+pub view Arrow(current: Current) {
+  match current {
+    :left => <Icon name={icons.arrow_left}/>
+    :up => <Icon name={icons.arrow_up}/>
+    :down => <Icon name={icons.arrow_down}/>
+    :right => <Icon name={icons.arrow_right}/>
+  }
+}
+
+pub view Tides() {
+  live puzzle = play.game.puzzle
+
+  <div class="tides">
+    <ol aria-label="Tides">
+      for tide in 0..@puzzle.tide_limit() {
+        <li class.spare={tide >= @puzzle.par()} class.spent={tide < play.game.moves.size}>
+          if play.game.moves.get(tide) is some(current) {
+            <Arrow current={current}/>
+            <span class="sr-only">{current.name}</span>
+          }
+        </li>
+      }
+    </ol>
+    <p>"{play.game.tides_left().with_noun("tide", "tides")} left"</p>
+  </div>
+}
+
+pub view Currents() {
+  <div class="currents" role="group" aria-label="Currents">
+    for current in Current.all {
+      <button
+        class={current.name}
+        aria-label="Current {current.name}"
+        on.click={play.send(current)}
+      >
+        <Arrow current={current}/>
+      </button>
+    }
+  </div>
+}
+
+pub view Tools() {
+  live is_untouched = play.game.moves.is_empty()
+
+  <div class="tools">
+    <button class="ghost" disabled={@is_untouched} on.click={play.undo()}>
+      <Icon name={icons.undo_2}/>"Undo"
+    </button>
+    <button class="ghost" disabled={@is_untouched} on.click={play.restart()}>
+      <Icon name={icons.rotate_ccw}/>"Restart"
+    </button>
+  </div>
+}

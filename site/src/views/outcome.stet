@@ -1,0 +1,39 @@
+// What the page says during a game, and once it's over.
+import ../play
+import ../rules/puzzle { depth_of }
+
+pub view Advice() {
+  <p class="advice" role="status">{advice()}</p>
+}
+
+fn advice() -> Text {
+  if play.notice is some(:wasted(current)) {
+    return "No bare rock is in range going {current.name}, so no tide was spent."
+  }
+
+  if play.status == :playing { missed_mark() else "" } else { "" }
+}
+
+fn missed_mark() -> Text? {
+  mark = try play.game.puzzle.marks.first_where(mark => mark.progress(play.reef) == :missed)
+  "{mark.kind.label} has no rock left at {depth_of(mark.row)} m."
+}
+
+pub view Outcome() {
+  <div class="outcome" role="alert">
+    if play.status == :restored {
+      <h3>"Reef restored"</h3>
+      <p>"It took {play.game.moves.size} tides."</p>
+    } else {
+      <h3>
+        if play.status == :misplaced { "Covered, but not quite" } else { "The tides ran out" }
+      </h3>
+      <p>{missed_mark() else still_bare()}</p>
+      <button class="primary" autofocus on.click={play.restart()}>"Try again"</button>
+    }
+  </div>
+}
+
+fn still_bare() -> Text {
+  "{play.reef.bare_count().with_noun("rock is", "rocks are")} still bare."
+}
