@@ -34,6 +34,10 @@ pub fn Layout.center(self, spot: Spot) -> Point {
   }
 }
 
+pub fn Point.plus(self, step: Point, times: F64) -> Point {
+  Point { x: @x + step.x * times, y: @y + step.y * times }
+}
+
 pub fn Area.right(self) -> F64 { @left + @width }
 
 pub fn Area.bottom(self) -> F64 { @top + @height }

@@ -1,6 +1,7 @@
 // The canvas, which fills the window behind the controls, and the loop that draws on it.
 import browser
 import ../picture/layout { Area, Layout }
+import ../picture/motion { Motion }
 import ../picture/scene { Scene }
 import ../picture/sprites { Sprites }
 import ../play
@@ -11,17 +12,22 @@ pub view Ocean() {
 
 fn animate(canvas: HTMLCanvasElement) {
   pen = canvas.get_context("2d") else return
-  var sprites = Sprites()
+  var sprites = Sprites(), motion = Motion(play.game.puzzle.start)
+  var last_frame = await Window.next_frame()
   loop {
     now = await Window.next_frame()
+
+    // For someone who asks for less motion, the sea stands still and each change is over at once.
+    is_still = Window.matches_media("(prefers-reduced-motion: reduce)")
+    motion.advance(play.game, if is_still { 60.0 } else { (now - last_frame) / 1000.0 })
+    last_frame = now
+
     layout = measure(canvas) else continue
     density = sharpen(canvas, layout)
     pen.set_transform(density, 0, 0, density, 0, 0)
     sprites.fit(layout.tile * density)
-    Scene { layout, reef: play.reef, marks: play.game.puzzle.marks, time: now / 1000.0 }.draw(
-      pen,
-      edit sprites,
-    )
+    time = if is_still { 0.0 } else { now / 1000.0 }
+    Scene { layout, motion, marks: play.game.puzzle.marks, time }.draw(pen, edit sprites)
   }
 }
 
