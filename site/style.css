@@ -7,7 +7,7 @@
   --font-heading: "Iowan Old Style", "Palatino Linotype", Palatino, Georgia, serif;
   --ink: #f1fbfc;
   --soft-ink: #b9d8e0;
-  --glass: rgb(5 22 42 / 0.66);
+  --glass: rgb(5 22 42 / 0.74);
   --edge: rgb(190 235 245 / 0.18);
 }
 
@@ -70,6 +70,7 @@ body { background: #07182e }
   border: 1px solid var(--edge);
   border-radius: 22px;
   background: var(--glass);
+  backdrop-filter: blur(14px);
   box-shadow: 0 18px 50px rgb(0 10 30 / 0.3);
 }
 
@@ -181,6 +182,8 @@ body { background: #07182e }
 
   .masthead, .title { padding-inline: 0.9rem }
   .masthead h1 { font-size: 1.1rem }
+  .ocean { grid-row: 1 / 4 }
+  .board { margin-bottom: 1.5rem }
   .panel { display: contents }
   .title { grid-area: title; padding-bottom: 0.6rem }
   .title h2 { font-size: 1.4rem }
@@ -193,8 +196,6 @@ body { background: #07182e }
     justify-content: space-evenly;
     padding: 0.5rem 0.6rem 0;
     border-bottom: 0;
-    border-radius: 20px 20px 0 0;
-    background: var(--glass);
   }
 
   .goals .goal { display: grid; grid-template-columns: auto auto; gap: 0 0.2rem; line-height: 1.15 }
@@ -202,7 +203,7 @@ body { background: #07182e }
   .goal .name { position: absolute; clip-path: inset(50%) }
   .goals .goal strong { grid-area: 1 / 2; gap: 0.15rem; font-size: 0.78rem }
   .goals .cover { flex-basis: 100%; min-height: 1.9rem; padding-inline: 0.3rem }
-  .helm { grid-area: helm; gap: 0.35rem; padding: 0 0.9rem 0.4rem; background: var(--glass) }
+  .helm { grid-area: helm; gap: 0.35rem; padding: 0 0.9rem 0.4rem }
   .currents { grid-template: "left up down right" 3.5rem / 1fr 1fr 1fr 1fr; margin-top: 0.4rem }
   .outcome { gap: 0.15rem; min-height: 6.65rem }
   .outcome h3 { font-size: 1.2rem }

@@ -30,27 +30,30 @@ pub fn draw_gauge(pen: Pen, layout: Layout, marks: [Mark]) {
   }
 }
 
-// A glowing line along the mark's row, which ends in a badge that shows the kind.
+// A badge that shows the kind, and a glowing line along its row until it has been reached.
 pub fn draw_mark(pen: Pen, layout: Layout, edit sprites: Sprites, mark: Mark, progress: Progress) {
   start = layout.center(Spot { column: -1, row: mark.row })
   length = F64(layout.columns + 1)
   pen.save()
   pen.translate(start.x, start.y)
   pen.scale(layout.tile, layout.tile)
-  clear = tone(mark.kind, 62, alpha: 0.0)
-  glow = [clear, tone(mark.kind, 62, alpha: 0.24), clear]
-  pen.fill_style = vertical_fade(pen, -0.5, 0.5, glow)
-  pen.begin_path()
-  pen.round_rect(0, -0.5, length + 0.2, 1, 0.5)
-  pen.fill()
   pen.line_width = 0.026
   pen.stroke_style = tone(mark.kind, 72, alpha: 0.85)
-  if progress != :reached { pen.set_line_dash([0.09, 0.07]) }
-  stroke_line(pen, 0.5, 0.0, length, 0.0)
-  pen.set_line_dash(List<F64>())
+  if progress != :reached { draw_line(pen, mark, length) }
   pen.translate(length, 0)
   draw_badge(pen, edit sprites, mark, progress)
   pen.restore()
+}
+
+fn draw_line(pen: Pen, mark: Mark, length: F64) {
+  clear = tone(mark.kind, 62, alpha: 0.0)
+  pen.fill_style = vertical_fade(pen, -0.5, 0.5, [clear, tone(mark.kind, 62, alpha: 0.24), clear])
+  pen.begin_path()
+  pen.round_rect(0, -0.5, length + 0.2, 1, 0.5)
+  pen.fill()
+  pen.set_line_dash([0.09, 0.07])
+  stroke_line(pen, 0.0, 0.0, length, 0.0)
+  pen.set_line_dash(List<F64>())
 }
 
 fn draw_badge(pen: Pen, edit sprites: Sprites, mark: Mark, progress: Progress) {
@@ -70,7 +73,8 @@ fn draw_badge(pen: Pen, edit sprites: Sprites, mark: Mark, progress: Progress) {
 
 // A tick or a cross, on the corner of a badge.
 fn draw_verdict(pen: Pen, is_reached: Bool) {
-  pen.translate(0.22, 0.23)
+  pen.translate(0.24, 0.24)
+  pen.scale(0.8, 0.8)
   pen.fill_style = if is_reached { "#ffffff" } else { "#e5383b" }
   fill_circle(pen, 0.0, 0.0, 0.16)
   pen.line_cap = :round

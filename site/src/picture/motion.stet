@@ -30,9 +30,9 @@ pub type Motion {
   pub readonly flow: Point = Point {},
   pub readonly drift: Point = Point {},
 
-  // These ease from 0 to 1, as the reef is covered and once it's restored.
+  // This eases from 0 to 1 as the reef is covered.
   pub readonly health: F64 = 0.0,
-  pub readonly joy: F64 = 0.0,
+  pub readonly seconds_restored: F64 = 0.0,
 }
 
 pub fn Motion.new(start: Reef) -> Motion { Motion { reef: start } }
@@ -48,8 +48,11 @@ pub fn Motion.advance(edit self, game: Game, seconds: F64) {
   covered = F64(@reef.coral_count()) / F64(max(1, @reef.rocks().size))
   @health = approach(@health, covered, 1.5 * seconds)
   is_restored = @flights.is_empty() and @reef.is_covered() and game.status() == :restored
-  @joy = if is_restored { min(1.0, @joy + seconds / 2.5) } else { max(0.0, @joy - 2.0 * seconds) }
+  @seconds_restored = if is_restored { @seconds_restored + seconds } else { 0.0 }
 }
+
+// This rises from 0 to 1 once the reef is restored.
+pub fn Motion.joy(self) -> F64 { min(1.0, @seconds_restored / 2.5) }
 
 fn approach(value: F64, target: F64, rate: F64) -> F64 { target + (value - target) * (-rate).exp() }
 

@@ -7,19 +7,28 @@ import ./corals { root_depth }
 import ./drifters { draw_flight, draw_specks }
 import ./gauge { draw_gauge, draw_mark }
 import ./layout { Layout }
+import ./life { draw_fish, draw_garden, draw_turtle }
 import ./motion { Motion, Sprout }
 import ./paint { Pen, tone }
 import ./sea { draw_sea }
 import ./sprites { Sprites, variant_at }
 import ./wall { draw_grass, draw_wall }
 
+// `time` is in seconds, and stays at 0 for a still picture.
 pub data Scene { layout: Layout, motion: read Motion, marks: [Mark], time: F64 }
 
 pub fn Scene.draw(self, pen: Pen, edit sprites: Sprites) {
   reef = @motion.shown_reef()
+  joy = @motion.joy()
   draw_sea(pen, @layout, @motion.health, @time)
+
+  // The fish keep behind the outcrop until there's nothing left for them to distract from.
+  draw_fish(pen, @layout, @motion.health, @time, 1.0)
   draw_wall(pen, @layout, reef)
+  if joy > 0.0 { draw_fish(pen, @layout, @motion.health, @time, joy) }
   draw_grass(pen, @layout, @motion.health, @time)
+  draw_garden(pen, @layout, edit sprites, joy, @time)
+
   for mark in @marks {
     draw_mark(pen, @layout, edit sprites, mark, mark.progress(reef))
   }
@@ -27,6 +36,8 @@ pub fn Scene.draw(self, pen: Pen, edit sprites: Sprites) {
   draw_gauge(pen, @layout, @marks)
   for spot in reef.rocks() { @draw_tile(pen, edit sprites, spot) }
   for flight in @motion.flights { draw_flight(pen, @layout, flight) }
+
+  if joy > 0.0 and @time > 0.0 { draw_turtle(pen, @layout, @motion.seconds_restored) }
   draw_specks(pen, @layout, @motion, @time)
 }
 
