@@ -49,7 +49,8 @@ body { background: #07182e }
   font-weight: 500;
 }
 
-.board { grid-area: board }
+.board { grid-area: board; touch-action: none; user-select: none; cursor: grab }
+.board:active { cursor: grabbing }
 
 /* picture/paint.stet gives the kinds these same hues. */
 .brain { --kind: hsl(42 92% 70%) }
@@ -135,10 +136,7 @@ body { background: #07182e }
 }
 
 .currents button:active { scale: 0.95 }
-
-@media (hover: hover) {
-  .currents button:hover { filter: brightness(1.25) }
-}
+.currents .aimed { filter: brightness(1.35) }
 
 /* The outcome is as tall as the currents and the advice that it replaces, so that nothing jumps. */
 .advice {

@@ -1,16 +1,18 @@
+import ./keys
 import ./play
+import ./views/board { Board }
 import ./views/controls { Currents, Tides, Tools }
 import ./views/goals { Goals }
 import ./views/ocean { Ocean }
 import ./views/outcome { Advice, Outcome }
 
 view Page() {
-  <main class="stage dark">
+  <main class="stage dark" on.keydown={keys.press(event)} on.keyup={keys.release(event)}>
     <Ocean/>
     <header class="masthead">
       <h1>"Color the Reef Again"</h1>
     </header>
-    <div class="board"></div>
+    <Board/>
     <Panel/>
   </main>
 }

@@ -18,3 +18,5 @@ pub fn send(tab: BrowserTab, currents: Str) {
 pub fn tides_left(tab: BrowserTab) -> Text { tab.texts(css(".tides p")).join("") }
 
 pub fn advice(tab: BrowserTab) -> Text { tab.texts(css(".advice")).join("") }
+
+pub fn moves(tab: BrowserTab) -> Text { tab.texts(css(".tides .spent")).join(" ") }
