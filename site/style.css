@@ -60,6 +60,17 @@ body { background: #07182e }
 
 .coral-icon { width: 2rem; height: 2rem; flex: none }
 
+.pearl {
+  display: inline-block;
+  width: 1.05em;
+  height: 1.05em;
+  margin-right: 0.35em;
+  border-radius: 50%;
+  background: radial-gradient(circle at 35% 30%, white 12%, #f6e4f2 45%, #a9b4dc);
+  box-shadow: 0 0 0.5em rgb(255 235 250 / 0.7);
+  vertical-align: -0.15em;
+}
+
 /* The panel */
 
 .panel {
@@ -78,6 +89,7 @@ body { background: #07182e }
 .title { display: grid; gap: 0.2rem; margin: 0 }
 .title h2 { margin: 0; font: 500 1.8rem / 1.15 var(--font-heading) }
 .title p { margin: 0; color: var(--soft-ink); font-size: 0.9rem; line-height: 1.4 }
+.title .caption { font-size: 0.72rem; font-weight: 600; letter-spacing: 0.09em; text-transform: uppercase }
 
 .goals, .tides ol { margin: 0; padding: 0; list-style: none }
 .goals { padding-block: 0.5rem; border-block: 1px solid var(--edge) }

@@ -8,6 +8,7 @@ import ./views/outcome { Advice, Outcome }
 
 view Page() {
   <main class="stage dark" on.keydown={keys.press(event)} on.keyup={keys.release(event)}>
+    <title>"{play.chart.name} · Color the Reef Again"</title>
     <Ocean/>
     <header class="masthead">
       <h1>"Color the Reef Again"</h1>
@@ -20,6 +21,7 @@ view Page() {
 view Panel() {
   <div class="panel">
     <hgroup class="title">
+      <p class="caption">{play.dive.caption()}</p>
       <h2>{play.chart.name}</h2>
       <p class="note">{play.chart.note}</p>
     </hgroup>

@@ -1,13 +1,20 @@
 // The game that's being played, and everything that a player can do to it.
-import ./atlas/atlas
+import router
+import storage
+import ./dive { Dive, first_unrestored }
 import ./rules/game { Game }
 import ./rules/grid { Current }
 import ./rules/larvae { Larva, larvae_of }
+import ./rules/logbook { Logbook }
 
 // What the page has to say about the player's last request.
 pub type Notice = wasted(Current)
 
-pub var chart = atlas.charts[0]
+live saved = storage.slot("logbook", Logbook())
+pub live logbook = @saved.value
+
+pub var dive = dive_at_address()
+pub var chart = @dive.chart()
 pub var game = Game(@chart.puzzle)
 pub var notice: Notice? = none
 
@@ -25,6 +32,23 @@ pub live forecast: List<Larva> = match @aim {
 // The outcome waits until the last larvae have landed.
 pub live is_over = @status != :playing and not run_tide.running
 
+fn dive_at_address() -> Dive {
+  Dive.parse(router.query("reef") else "") else first_unrestored(@logbook)
+}
+
+pub fn address_of(place: Dive) -> Href { "?reef={place.id()}" }
+
+task follow_address {
+  restart on router.query("reef")
+
+  wanted = dive_at_address()
+  if wanted == @dive { return }
+  @dive = wanted
+  @chart = wanted.chart()
+  @game = Game(@chart.puzzle)
+  clear_asides()
+}
+
 pub fn aim_at(current: Current?) { @aim = current }
 
 pub fn send(current: Current) {
@@ -36,7 +60,10 @@ pub fn send(current: Current) {
 
   clear_asides()
   run_tide()
+  if @status == :restored { write_in_logbook(@dive.id(), @game) }
 }
+
+fn write_in_logbook(id: Str, finished: Game) { @saved.change(it => it.record(id, finished)) }
 
 action run_tide() {
   restart if running

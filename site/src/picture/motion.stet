@@ -21,6 +21,7 @@ pub fn Flight.progress(self) -> F64 { @age / travel_time(@larva.distance) }
 pub data Sprout { kind: Kind, size: F64 }
 
 pub type Motion {
+  start: Reef,
   moves: List<Current> = [],
   reef: Reef,
   pub readonly flights: List<Flight> = [],
@@ -35,9 +36,13 @@ pub type Motion {
   pub readonly seconds_restored: F64 = 0.0,
 }
 
-pub fn Motion.new(start: Reef) -> Motion { Motion { reef: start } }
+pub fn Motion.new(start: Reef) -> Motion { Motion { start, reef: start } }
 
 pub fn Motion.advance(edit self, game: Game, seconds: F64) {
+  if game.puzzle.start != @start {
+    self = Motion { ..Motion(game.puzzle.start), health: @health }
+  }
+
   if game.moves != @moves { @follow(game) }
   for edit flight in @flights { flight.age += seconds }
   @flights.retain(flight => flight.progress() < 1.0)

@@ -45,7 +45,9 @@ pub fn Puzzle.of(start: Reef, marks: [Mark], solution: [Current]) -> Puzzle? {
   Puzzle { start, marks, solution }
 }
 
-// A pearl is for taking no more tides than this.
 pub fn Puzzle.par(self) -> Int { @solution.size }
 
 pub fn Puzzle.tide_limit(self) -> Int { @par() + spare_tides }
+
+// A pearl is for restoring the reef without the spare tide.
+pub fn Puzzle.earns_pearl(self, moves: [Current]) -> Bool { moves.size <= @par() }

@@ -1,4 +1,5 @@
 // What the page says during a game, and once it's over.
+import router
 import ../play
 import ../rules/puzzle { depth_of }
 
@@ -21,17 +22,38 @@ fn missed_mark() -> Text? {
 
 pub view Outcome() {
   <div class="outcome" role="alert">
-    if play.status == :restored {
-      <h3>"Reef restored"</h3>
-      <p>"It took {play.game.moves.size} tides."</p>
-    } else {
-      <h3>
-        if play.status == :misplaced { "Covered, but not quite" } else { "The tides ran out" }
-      </h3>
-      <p>{missed_mark() else still_bare()}</p>
-      <button class="primary" autofocus on.click={play.restart()}>"Try again"</button>
-    }
+    if play.status == :restored { <Success/> } else { <Setback/> }
   </div>
+}
+
+view Success() {
+  live game = play.game
+
+  <h3>"Reef restored"</h3>
+  if @game.puzzle.earns_pearl(@game.moves) {
+    <p><Pearl/>"{@game.moves.size} tides, the fewest possible. That earns a pearl."</p>
+  } else {
+    <p>"It took {@game.moves.size} tides. A pearl is for doing it in {@game.puzzle.par()}."</p>
+  }
+  if play.dive.next() is some(next) {
+    <button class="primary" autofocus on.click={router.push(play.address_of(next))}>
+      "Next reef"
+    </button>
+  }
+}
+
+view Setback() {
+  <h3>
+    if play.status == :misplaced { "Covered, but not quite" } else { "The tides ran out" }
+  </h3>
+  <p>
+    {if play.status == :misplaced { missed_mark() else "" } else { still_bare() }}
+  </p>
+  <button class="primary" autofocus on.click={play.restart()}>"Try again"</button>
+}
+
+pub view Pearl() {
+  <span class="pearl" aria-hidden="true"></span>
 }
 
 fn still_bare() -> Text {

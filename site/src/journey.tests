@@ -1,0 +1,67 @@
+// Going from reef to reef, each way that a game can end, and what's remembered.
+import test_tabs { BrowserTab, css, open_blank_tab }
+import ./helpers { advice, moves, open_page, send }
+
+with test_tabs
+
+fn reef_name(tab: BrowserTab) -> Text { tab.texts(css(".title h2")).join("") }
+
+fn outcome(tab: BrowserTab) -> List<Text> { tab.texts(css(".outcome h3, .outcome p")) }
+
+test "a restored reef leads to the next, which starts afresh" {
+  tab = open_page("/")
+  send(tab, "down left right")
+  expect outcome(tab) == ["Reef restored", "3 tides, the fewest possible. That earns a pearl."]
+  tab.press("enter")
+  expect reef_name(tab) == "Stepping Stones" and tab.address() == "/?reef=2"
+  expect moves(tab) == "" and tab.texts(css(".cover strong")) == ["1 of 6"]
+}
+
+test "a player who comes back picks up at the first reef that they haven't restored" {
+  tab = open_page("/?reef=1")
+  send(tab, "down left right")
+  tab.visit("/?reef=2")
+  send(tab, "up")
+  tab.visit("/")
+  expect reef_name(tab) == "Stepping Stones"
+}
+
+test "Back returns to the reef before" {
+  tab = open_page("/?reef=1")
+  send(tab, "down left right")
+  tab.click("Next reef")
+  tab.back()
+  expect reef_name(tab) == "First Light" and moves(tab) == ""
+}
+
+test "using the spare tide restores the reef, but earns no pearl" {
+  tab = open_page("/?reef=3")
+  send(tab, "left down down left")
+  expect outcome(tab) == ["Reef restored", "It took 4 tides. A pearl is for doing it in 3."]
+}
+
+test "a mark that can't be reached any more is pointed out" {
+  tab = open_page("/?reef=3")
+  send(tab, "left left")
+  expect advice(tab) == ""
+  send(tab, "left")
+  expect advice(tab) == "Brain coral has no rock left at 2 m."
+  expect tab.texts(css(".goal.missed .name")) == ["Brain coral"]
+  send(tab, "down")
+  expect outcome(tab) == ["Covered, but not quite", "Brain coral has no rock left at 2 m."]
+}
+
+test "when the tides run out, the player can try again" {
+  tab = open_page("/?reef=4")
+  send(tab, "up down down left up")
+  expect outcome(tab) == ["The tides ran out", "2 rocks are still bare."]
+  tab.click("Try again")
+  expect moves(tab) == "" and tab.is_visible("Current up")
+}
+
+test "an address or a logbook that makes no sense opens the first reef" {
+  tab = open_blank_tab()
+  tab.store(:local, "logbook", "not a logbook")
+  tab.visit("/?reef=99")
+  expect reef_name(tab) == "First Light"
+}
