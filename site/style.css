@@ -49,6 +49,9 @@ body { background: #07182e }
   font-weight: 500;
 }
 
+.masthead button, .tools button:enabled { color: var(--ink) }
+.masthead button:hover, .tools button:enabled:hover { background: var(--edge) }
+
 .board { grid-area: board; touch-action: none; user-select: none; cursor: grab }
 .board:active { cursor: grabbing }
 
@@ -181,6 +184,58 @@ body { background: #07182e }
 
 .tools { display: flex; justify-content: space-around }
 .tools button { padding-inline: 0.6rem }
+
+/* The dialogs */
+
+.sea-sheet {
+  width: min(52rem, 100vw - 1rem);
+  max-width: none;
+  border: 1px solid var(--edge);
+  background: linear-gradient(#0d3a57, #081f3b);
+  color: var(--ink);
+}
+
+.sea-sheet header { display: flex; align-items: center; justify-content: space-between }
+.sea-sheet h2 { margin: 0; font: italic 500 1.8rem / 1.15 var(--font-heading) }
+.sea-sheet h3 { font-size: 0.75rem; letter-spacing: 0.09em; text-transform: uppercase; color: var(--soft-ink) }
+.sea-sheet .tally { margin-top: 0; color: var(--soft-ink) }
+
+.reefs {
+  display: grid;
+  grid-template-columns: repeat(6, 1fr);
+  gap: 0.5rem;
+  margin-block: 0.4rem 0;
+  padding: 0;
+  list-style: none;
+}
+
+.reefs li { margin: 0 }
+
+.reefs a {
+  position: relative;
+  display: grid;
+  justify-items: center;
+  gap: 0.2rem;
+  padding: 0.45rem 0.1rem;
+  border: 1px solid var(--edge);
+  border-radius: var(--radius);
+  background: rgb(4 16 34 / 0.45);
+  color: var(--ink);
+  font-size: 0.78rem;
+  text-decoration: none;
+  white-space: nowrap;
+}
+
+.reefs .is-restored { background: linear-gradient(#0a6a8a, #0b3566) }
+.reefs a:hover { border-color: var(--soft-ink) }
+.reefs a[aria-current] { border-color: #7fe0e4; box-shadow: 0 0 0 1px #7fe0e4 }
+.reefs svg { width: 4.6rem; height: 4.1rem }
+.reefs circle { fill: var(--kind, #8497a5) }
+.reefs .pearl { position: absolute; top: 0.5rem; right: 0.15rem }
+
+@media (max-width: 720px) {
+  .reefs { grid-template-columns: repeat(3, 1fr) }
+}
 
 /* On a narrow screen, the parts of the panel go above and below the board. */
 @media (max-width: 760px) and (orientation: portrait), (max-width: 560px) {

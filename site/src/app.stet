@@ -3,6 +3,7 @@ import ./play
 import ./views/board { Board }
 import ./views/controls { Currents, Tides, Tools }
 import ./views/goals { Goals }
+import ./views/masthead { Masthead }
 import ./views/ocean { Ocean }
 import ./views/outcome { Advice, Outcome }
 
@@ -10,9 +11,7 @@ view Page() {
   <main class="stage dark" on.keydown={keys.press(event)} on.keyup={keys.release(event)}>
     <title>"{play.chart.name} · Color the Reef Again"</title>
     <Ocean/>
-    <header class="masthead">
-      <h1>"Color the Reef Again"</h1>
-    </header>
+    <Masthead/>
     <Board/>
     <Panel/>
   </main>

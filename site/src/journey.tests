@@ -65,3 +65,40 @@ test "an address or a logbook that makes no sense opens the first reef" {
   tab.visit("/?reef=99")
   expect reef_name(tab) == "First Light"
 }
+
+test "the list of reefs opens any of them" {
+  tab = open_page("/")
+  tab.click("Reefs")
+  expect tab.texts(css(".tally")) == ["0 of 24 restored · 0 pearls"]
+  tab.click("The Whale")
+  expect reef_name(tab) == "The Whale" and tab.count(css("dialog")) == 0
+  expect tab.texts(css(".caption")) == ["The Deep · 23 of 24"]
+}
+
+test "the list shows what's restored, and a slower replay doesn't lose a pearl" {
+  tab = open_page("/?reef=3")
+  send(tab, "left down down left")
+  tab.visit("/?reef=3")
+  tab.click("Reefs")
+  expect tab.texts(css(".tally")) == ["1 of 24 restored · 0 pearls"]
+  expect tab.count(css(".is-restored .brain")) == 5
+    and tab.count(css(".is-restored .staghorn")) == 3
+  tab.click("Close")
+
+  send(tab, "left down left")
+  tab.click("Restart")
+  send(tab, "left down down left")
+  tab.click("Reefs")
+  expect tab.texts(css(".tally")) == ["1 of 24 restored · 1 pearl"]
+  expect tab.texts(css(".is-restored")) == ["The Race restored, with a pearl"]
+}
+
+test "a game that's lost isn't logged, and keys don't reach the reef through a dialog" {
+  tab = open_page("/?reef=3")
+  send(tab, "left left left down")
+  tab.click("Reefs")
+  expect tab.texts(css(".tally")) == ["0 of 24 restored · 0 pearls"]
+  tab.press("r")
+  tab.press("escape")
+  expect moves(tab) == "left left left down"
+}

@@ -1,0 +1,76 @@
+// Every reef at a glance. One that's restored is shown in the colors that the player gave it.
+import ../atlas/atlas
+import ../dive { ChartIndex, Dive }
+import ../play
+import ../rules/reef { Reef }
+import ./outcome { Pearl }
+import ./sheet { Sheet }
+
+pub view AtlasDialog(on.close) {
+  <Sheet title="Reefs" on.close={on.close()}>
+    <p class="tally">{tally()}</p>
+    for zone, name in atlas.zone_names key zone {
+      <h3>{name}</h3>
+      <ul class="reefs">
+        for index in zone * atlas.zone_size..(zone + 1) * atlas.zone_size {
+          <li><ReefLink index={index} on.choose={on.close()}/></li>
+        }
+      </ul>
+    }
+  </Sheet>
+}
+
+type Standing = bleached | restored | pearl
+
+fn standing_of(index: ChartIndex) -> Standing {
+  moves = play.logbook.best_for(Dive.charted(index).id()) else return :bleached
+  if atlas.charts[index].puzzle.earns_pearl(moves) { :pearl } else { :restored }
+}
+
+fn tally() -> Text {
+  standings = List.filled_by(atlas.charts.size, index => standing_of(index))
+  restored = standings.count(standing => standing != :bleached)
+  pearls = standings.count(standing => standing == :pearl)
+  "{restored} of {standings.size} restored · {pearls.with_noun("pearl", "pearls")}"
+}
+
+view ReefLink(index: ChartIndex, on.choose) {
+  live dive = Dive.charted(index)
+  live chart = atlas.charts[index]
+  live standing = standing_of(index)
+
+  <a
+    class.is-restored={@standing != :bleached}
+    href={play.address_of(@dive)}
+    aria-current={if @dive == play.dive { "page" }}
+    on.click={on.choose()}
+  >
+    <Thumbnail reef={@chart.puzzle.start.after_all(play.logbook.best_for(@dive.id()) else [])}/>
+    <span>{@chart.name}</span>
+    match @standing {
+      :bleached => {}
+      :restored => <span class="sr-only">"restored"</span>
+      :pearl => {
+        <Pearl/>
+        <span class="sr-only">"restored, with a pearl"</span>
+      }
+    }
+  </a>
+}
+
+view Thumbnail(reef: Reef) {
+  // Every thumbnail has the same scale, with the reef in its middle.
+  <svg
+    viewBox="{F64(reef.width()) / 2.0 - 5.0} {F64(reef.height()) / 2.0 - 4.5} 9 8"
+    aria-hidden="true"
+  >
+    for spot in reef.rocks() key spot {
+      <circle
+        class={if reef.at(spot) is :coral(kind) { kind.name } else { "bare" }}
+        cx={spot.column}
+        cy={spot.row}
+        r="0.43"
+      />
+    }
+  </svg>
+}
