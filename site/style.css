@@ -188,6 +188,8 @@ body { background: #07182e }
 /* The dialogs */
 
 .sea-sheet {
+  --border: var(--edge);
+  --muted-foreground: var(--ink);
   width: min(52rem, 100vw - 1rem);
   max-width: none;
   border: 1px solid var(--edge);
@@ -233,7 +235,19 @@ body { background: #07182e }
 .reefs circle { fill: var(--kind, #8497a5) }
 .reefs .pearl { position: absolute; top: 0.5rem; right: 0.15rem }
 
+.help { display: grid; grid-template-columns: 3fr 2fr; gap: 0 2.5rem; font-size: 0.925rem }
+.help h3 { margin: 1rem 0 0.3rem }
+.help p, .help ul { margin: 0 }
+.help ul { padding-left: 1.1rem }
+.help dl { margin-top: 1rem }
+.help .ranges { padding: 0; list-style: none }
+.ranges li { display: flex; align-items: center; gap: 0.6rem; margin: 0 }
+.ranges span { width: 5.5rem }
+.ranges i { width: 0.55rem; height: 0.55rem; border-radius: 50%; background: var(--kind) }
+.ranges small { color: var(--soft-ink) }
+
 @media (max-width: 720px) {
+  .help { grid-template-columns: 1fr }
   .reefs { grid-template-columns: repeat(3, 1fr) }
 }
 
@@ -247,7 +261,7 @@ body { background: #07182e }
 
   .masthead, .title { padding-inline: 0.9rem }
   .masthead h1 { font-size: 1.1rem }
-  .ocean { grid-row: 1 / 4 }
+  .ocean { grid-row-end: goals-start }
   .board { margin-bottom: 1.5rem }
   .panel { display: contents }
   .title { grid-area: title; padding-bottom: 0.6rem }

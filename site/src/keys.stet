@@ -3,26 +3,31 @@ import widgets/shortcuts { Command, Listener }
 import ./play
 import ./rules/grid { Current }
 
-pub type Order = send(Current) | preview(Current) | undo | restart
+pub type Order = send(Current) | preview(Current) | undo | restart | hint
 
-const commands: List<Command<Order>> = [
-  Command { id: :send(:left), label: "Send the current left", keys: "left" },
-  Command { id: :send(:up), label: "Send the current up", keys: "up" },
-  Command { id: :send(:down), label: "Send the current down", keys: "down" },
-  Command { id: :send(:right), label: "Send the current right", keys: "right" },
+// The help shows these, and leaves the rest to be guessed from them.
+pub const listed: List<Command<Order>> = [
+  Command { id: :send(:left), label: "Current left", keys: "left" },
+  Command { id: :send(:up), label: "Current up", keys: "up" },
+  Command { id: :send(:down), label: "Current down", keys: "down" },
+  Command { id: :send(:right), label: "Current right", keys: "right" },
+  Command { id: :preview(:right), label: "Preview, with any arrow", keys: "shift+right" },
+  Command { id: :undo, label: "Undo", keys: "z" },
+  Command { id: :restart, label: "Restart", keys: "r" },
+  Command { id: :hint, label: "Hint", keys: "h" },
+]
+
+const unlisted: List<Command<Order>> = [
   Command { id: :preview(:left), label: "Preview left", keys: "shift+left" },
   Command { id: :preview(:up), label: "Preview up", keys: "shift+up" },
   Command { id: :preview(:down), label: "Preview down", keys: "shift+down" },
-  Command { id: :preview(:right), label: "Preview right", keys: "shift+right" },
-  Command { id: :undo, label: "Undo", keys: "z" },
   Command { id: :undo, label: "Undo", keys: "mod+z" },
-  Command { id: :restart, label: "Restart", keys: "r" },
 ]
 
 var listener = Listener()
 
 pub fn press(event: KeyEvent) {
-  order = @listener.press(event, commands) else return
+  order = @listener.press(event, listed + unlisted) else return
 
   // A key that's held a moment too long mustn't spend every tide.
   if event.repeat { return }
@@ -31,6 +36,7 @@ pub fn press(event: KeyEvent) {
     :preview(current) => play.aim_at(current)
     :undo => play.undo()
     :restart => play.restart()
+    :hint => play.ask_for_hint()
   }
 }
 

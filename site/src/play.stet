@@ -4,11 +4,12 @@ import storage
 import ./dive { Dive, first_unrestored }
 import ./rules/game { Game }
 import ./rules/grid { Current }
+import ./rules/hint { Hint, hint_for }
 import ./rules/larvae { Larva, larvae_of }
 import ./rules/logbook { Logbook }
 
 // What the page has to say about the player's last request.
-pub type Notice = wasted(Current)
+pub type Notice = wasted(Current) | hint(Hint)
 
 live saved = storage.slot("logbook", Logbook())
 pub live logbook = @saved.value
@@ -69,6 +70,12 @@ action run_tide() {
   restart if running
 
   await sleep(1200ms)
+}
+
+pub fn ask_for_hint() {
+  hint = hint_for(@game) else return
+  @notice = :hint(hint)
+  if hint is :send(current) { @aim = current }
 }
 
 pub fn undo() {

@@ -57,5 +57,8 @@ pub view Tools() {
     <button class="ghost" disabled={@is_untouched} on.click={play.restart()}>
       <Icon name={icons.rotate_ccw}/>"Restart"
     </button>
+    <button class="ghost" disabled={play.status == :restored} on.click={play.ask_for_hint()}>
+      <Icon name={icons.lightbulb}/>"Hint"
+    </button>
   </div>
 }

@@ -1,15 +1,26 @@
 // The page's title, and the buttons that open its dialogs.
 import icons { Icon }
+import widgets/tooltips { Tooltips }
 import ./atlas_dialog { AtlasDialog }
+import ./help_dialog { HelpDialog }
 
 var shows_atlas = false
-
-pub fn open_atlas() { @shows_atlas = true }
+var shows_help = false
 
 pub view Masthead() {
   <header class="masthead">
     <h1>"Color the Reef Again"</h1>
-    <button class="ghost" on.click={open_atlas()}><Icon name={icons.map}/>"Reefs"</button>
+    <button class="ghost" on.click={@shows_atlas = true}><Icon name={icons.map}/>"Reefs"</button>
+    <button
+      class="ghost icon"
+      aria-label="How to play"
+      data-tip="How to play"
+      on.click={@shows_help = true}
+    >
+      <Icon name={icons.circle_question_mark}/>
+    </button>
   </header>
+  <Tooltips/>
+  if @shows_help { <HelpDialog on.close={@shows_help = false}/> }
   if @shows_atlas { <AtlasDialog on.close={@shows_atlas = false}/> }
 }

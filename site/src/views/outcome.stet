@@ -4,15 +4,22 @@ import ../play
 import ../rules/puzzle { depth_of }
 
 pub view Advice() {
-  <p class="advice" role="status">{advice()}</p>
+  <p class="advice" role="status">{advice() else ""}</p>
 }
 
-fn advice() -> Text {
-  if play.notice is some(:wasted(current)) {
-    return "No bare rock is in range going {current.name}, so no tide was spent."
-  }
+fn advice() -> Text? {
+  if play.notice is some(notice) { return wording_of(notice) }
+  if play.game.moves.is_empty() { return "Pick an arrow, or swipe across the reef." }
+  if play.status == :playing { missed_mark() } else { none }
+}
 
-  if play.status == :playing { missed_mark() else "" } else { "" }
+fn wording_of(notice: play.Notice) -> Text {
+  match notice {
+    :wasted(current) => "No bare rock is in range going {current.name}, so no tide was spent."
+    :hint(:send(current)) => "Try sending the current {current.name}."
+    :hint(:undo(tides)) =>
+      "It can't be restored from here. Undo {tides.with_noun("tide", "tides")}."
+  }
 }
 
 fn missed_mark() -> Text? {
@@ -46,16 +53,16 @@ view Setback() {
   <h3>
     if play.status == :misplaced { "Covered, but not quite" } else { "The tides ran out" }
   </h3>
-  <p>
-    {if play.status == :misplaced { missed_mark() else "" } else { still_bare() }}
-  </p>
+  <p>{setback()}</p>
   <button class="primary" autofocus on.click={play.restart()}>"Try again"</button>
+}
+
+fn setback() -> Text {
+  if play.notice is some(notice) { return wording_of(notice) }
+  if play.status == :misplaced and missed_mark() is some(missed) { return missed }
+  "{play.reef.bare_count().with_noun("rock is", "rocks are")} still bare."
 }
 
 pub view Pearl() {
   <span class="pearl" aria-hidden="true"></span>
-}
-
-fn still_bare() -> Text {
-  "{play.reef.bare_count().with_noun("rock is", "rocks are")} still bare."
 }

@@ -1,0 +1,43 @@
+import test_tabs { css }
+import ./helpers { advice, moves, open_page, send }
+
+with test_tabs
+
+test "a hint names a current and previews it, without sending it" {
+  tab = open_page("/?reef=3")
+  tab.click("Hint")
+  expect advice(tab) == "Try sending the current left."
+  expect tab.is_visible(css(".left.aimed")) and moves(tab) == ""
+  send(tab, "left")
+  expect advice(tab) == ""
+}
+
+test "a hint says how far to undo, even once the game is lost" {
+  tab = open_page("/?reef=3")
+  send(tab, "left left")
+  tab.press("h")
+  expect advice(tab) == "It can't be restored from here. Undo 1 tide."
+  send(tab, "left down")
+  tab.click("Hint")
+  expect tab.texts(css(".outcome p")) == ["It can't be restored from here. Undo 3 tides."]
+}
+
+test "hints alone restore the last and largest reef" {
+  tab = open_page("/?reef=24")
+  for _ in 0..7 {
+    tab.click("Hint")
+    tab.click(css(".aimed"))
+  }
+
+  send(tab, "")
+  expect tab.is_visible("Reef restored") and tab.is_disabled("Hint")
+}
+
+test "the help gives each kind's range" {
+  tab = open_page("/")
+  tab.click("How to play")
+  expect tab.texts(css(".ranges li"))
+    == ["Brain coral 1 space", "Staghorn 2 spaces", "Sea fan 3 spaces", "Organ pipe 4 spaces"]
+  tab.click("Close")
+  expect tab.count(css(".ranges")) == 0
+}
