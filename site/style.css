@@ -200,7 +200,11 @@ body { background: #07182e }
 .sea-sheet header { display: flex; align-items: center; justify-content: space-between }
 .sea-sheet h2 { margin: 0; font: italic 500 1.8rem / 1.15 var(--font-heading) }
 .sea-sheet h3 { font-size: 0.75rem; letter-spacing: 0.09em; text-transform: uppercase; color: var(--soft-ink) }
-.sea-sheet .tally { margin-top: 0; color: var(--soft-ink) }
+
+.sea-sheet .overview { display: flex; flex-wrap: wrap; align-items: center; gap: 0.5rem; margin-top: 0 }
+.overview .tally { flex: 1 1 14rem; margin: 0; color: var(--soft-ink) }
+.overview :is(button, .button) { border-color: rgb(160 240 245 / 0.45); background: #10607c; color: white }
+.overview :is(button, .button):hover { background: #1b7789 }
 
 .reefs {
   display: grid;

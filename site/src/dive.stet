@@ -1,19 +1,31 @@
 // Which reef a player is on. A dive's id goes in the page's address and in the logbook.
+import time { Date }
 import ./atlas/atlas
 import ./atlas/chart { Chart }
 import ./rules/logbook { Logbook }
+import ./rules/wild
+
+pub const wild_reef_count = 1_000_000
 
 pub type ChartIndex = Int where 0 <= it < atlas.charts.size
+pub type WildNumber = Int where 0 <= it < wild_reef_count
 
-pub type Dive = charted(ChartIndex)
+pub type Dive = charted(ChartIndex) | daily(Date) | wild(WildNumber)
 
 pub fn Dive.id(self) -> Text {
   match self {
     :charted(index) => "{index + 1}"
+    :daily(date) => "{date}"
+    :wild(number) => "wild-{number}"
   }
 }
 
 pub fn Dive.parse(id: Str) -> Dive? {
+  if Date.parse(id) is some(date) { return :daily(date) }
+  if id.strip_prefix("wild-") is some(digits) {
+    return :wild(try WildNumber.of(try digits.parse_digits(10)))
+  }
+
   number = try id.parse_digits(10)
   :charted(try ChartIndex.of(number - 1))
 }
@@ -21,6 +33,16 @@ pub fn Dive.parse(id: Str) -> Dive? {
 pub fn Dive.chart(self) -> Chart {
   match self {
     :charted(index) => atlas.charts[index]
+    :daily(date) => Chart {
+      name: "{time.month_names[date.month - 1]} {date.day}, {date.year}",
+      note: "Each day has a reef of its own, and it's the same for everyone.",
+      puzzle: wild.generate(wild.grand, date.day_number()),
+    }
+    :wild(number) => Chart {
+      name: "Wild Reef {number}",
+      note: "Send this page's address to a friend, and they'll get the same reef.",
+      puzzle: wild.generate(wild.everyday, number),
+    }
   }
 }
 
@@ -28,24 +50,28 @@ pub fn Dive.caption(self) -> Text {
   match self {
     :charted(index) =>
       "{atlas.zone_names[index / atlas.zone_size]} · {index + 1} of {atlas.charts.size}"
+    :daily(_) => "The daily reef"
+    :wild(_) => "Open ocean"
   }
 }
 
+// This is none when there's no charted reef to go on to.
 pub fn Dive.next(self) -> Dive? {
-  :charted(index) = self
+  :charted(index) = self else return none
   :charted(try ChartIndex.of(index + 1))
 }
 
-// Where a player who comes back picks up.
-pub fn first_unrestored(logbook: Logbook) -> Dive {
+// Where a player who comes back picks up. It's none once they've restored every charted reef.
+pub fn first_unrestored(logbook: Logbook) -> Dive? {
   for index in 0..atlas.charts.size {
     if logbook.best_for(Dive.charted(index).id()) is none { return :charted(index) }
   }
 
-  :charted(0)
+  none
 }
 
 expect Dive.parse("24") == some(:charted(23))
 expect Dive.parse(each("", "0", "25", "-1", "x", "99999999999999999999")) is none
+expect Dive.parse(each("wild-", "wild-1000000", "2027-02-30")) is none
 
 test "an id reads back as its dive" (dive: Dive) { expect Dive.parse(dive.id()) == some(dive) }

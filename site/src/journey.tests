@@ -102,3 +102,40 @@ test "a game that's lost isn't logged, and keys don't reach the reef through a d
   tab.press("escape")
   expect moves(tab) == "left left left down"
 }
+
+fn follow_hints(tab: BrowserTab, tides: Int) {
+  for _ in 0..tides {
+    tab.click("Hint")
+    tab.click(css(".aimed"))
+  }
+
+  send(tab, "")
+}
+
+test "today's reef goes by the player's own date, and is remembered" {
+  // The test's clock says 09:00 UTC on March 1, which is still February in Honolulu.
+  tab = open_blank_tab()
+  tab.set_time_zone("Pacific/Honolulu")
+  tab.set_frame_rate(5)
+  tab.visit("/")
+  tab.click("Reefs")
+  tab.click("Today's reef")
+  expect reef_name(tab) == "February 28, 2027"
+  follow_hints(tab, 6)
+  tab.click("Reefs")
+  expect tab.is_visible("Today's reef, restored")
+  expect tab.texts(css(".tally")) == ["0 of 24 restored · 0 pearls"]
+}
+
+test "a wild reef is the same after a reload, and leads to another" {
+  tab = open_page("/")
+  tab.click("Reefs")
+  tab.click("A wild reef")
+  (name, goals) = (reef_name(tab), tab.texts(css(".goals li")))
+  expect name.starts_with("Wild Reef ")
+  tab.reload()
+  expect reef_name(tab) == name and tab.texts(css(".goals li")) == goals
+  follow_hints(tab, 5)
+  tab.click("Find a wild reef")
+  expect reef_name(tab) != name and moves(tab) == ""
+}

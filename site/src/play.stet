@@ -1,7 +1,8 @@
 // The game that's being played, and everything that a player can do to it.
 import router
 import storage
-import ./dive { Dive, first_unrestored }
+import time
+import ./dive { Dive, first_unrestored, wild_reef_count }
 import ./rules/game { Game }
 import ./rules/grid { Current }
 import ./rules/hint { Hint, hint_for }
@@ -34,7 +35,16 @@ pub live forecast: List<Larva> = match @aim {
 pub live is_over = @status != :playing and not run_tide.running
 
 fn dive_at_address() -> Dive {
-  Dive.parse(router.query("reef") else "") else first_unrestored(@logbook)
+  if Dive.parse(router.query("reef") else "") is some(named) { return named }
+  first_unrestored(@logbook) else todays_dive()
+}
+
+pub fn todays_dive() -> Dive {
+  :daily(time.date(Clock.now() + 1m * Window.utc_offset_minutes()))
+}
+
+pub fn dive_in_the_wild() {
+  router.push(address_of(:wild(Random.below(wild_reef_count))))
 }
 
 pub fn address_of(place: Dive) -> Href { "?reef={place.id()}" }
@@ -61,7 +71,9 @@ pub fn send(current: Current) {
 
   clear_asides()
   run_tide()
-  if @status == :restored { write_in_logbook(@dive.id(), @game) }
+
+  // There's no end to the wild reefs, so they'd only fill the logbook.
+  if @status == :restored and @dive is not :wild(_) { write_in_logbook(@dive.id(), @game) }
 }
 
 fn write_in_logbook(id: Str, finished: Game) { @saved.change(it => it.record(id, finished)) }

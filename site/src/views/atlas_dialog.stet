@@ -1,4 +1,5 @@
 // Every reef at a glance. One that's restored is shown in the colors that the player gave it.
+import icons { Icon }
 import ../atlas/atlas
 import ../dive { ChartIndex, Dive }
 import ../play
@@ -8,7 +9,10 @@ import ./sheet { Sheet }
 
 pub view AtlasDialog(on.close) {
   <Sheet title="Reefs" on.close={on.close()}>
-    <p class="tally">{tally()}</p>
+    <div class="overview">
+      <p class="tally">{tally()}</p>
+      <OpenOcean on.choose={on.close()}/>
+    </div>
     for zone, name in atlas.zone_names key zone {
       <h3>{name}</h3>
       <ul class="reefs">
@@ -18,6 +22,24 @@ pub view AtlasDialog(on.close) {
       </ul>
     }
   </Sheet>
+}
+
+view OpenOcean(on.choose) {
+  var today = play.todays_dive()
+  live is_done = play.logbook.best_for(@today.id()) is not none
+
+  <a class="button" href={play.address_of(@today)} on.click={on.choose()}>
+    <Icon name={if @is_done { icons.circle_check } else { icons.sun }}/>
+    if @is_done { "Today's reef, restored" } else { "Today's reef" }
+  </a>
+  <button
+    on.click={
+      play.dive_in_the_wild()
+      on.choose()
+    }
+  >
+    <Icon name={icons.dices}/>"A wild reef"
+  </button>
 }
 
 type Standing = bleached | restored | pearl

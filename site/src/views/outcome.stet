@@ -46,6 +46,8 @@ view Success() {
     <button class="primary" autofocus on.click={router.push(play.address_of(next))}>
       "Next reef"
     </button>
+  } else {
+    <button class="primary" autofocus on.click={play.dive_in_the_wild()}>"Find a wild reef"</button>
   }
 }
 

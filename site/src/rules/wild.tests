@@ -1,0 +1,23 @@
+import ./game { Game }
+
+fn check_puzzle(recipe: Recipe, seed: Int) {
+  puzzle = generate(recipe, seed)
+  expect puzzle.par() == recipe.tides and puzzle.start.coral_count() == recipe.kinds
+  expect puzzle.start.width() <= recipe.columns and puzzle.start.height() <= recipe.rows
+  expect Set.of(puzzle.marks.map(mark => mark.row)).size == recipe.kinds
+  expect puzzle.marks.all(mark => mark.progress(puzzle.start) == :open)
+
+  var game = Game(puzzle)
+  for current in puzzle.solution { expect game.play(current) }
+  expect game.status() == :restored
+}
+
+test "a wild reef can be played to its target" {
+  set_time_limit(120s)
+  check_puzzle(everyday, each(0..40))
+}
+
+test "a daily reef can be played to its target" {
+  set_time_limit(120s)
+  check_puzzle(grand, each(20_826..20_836))
+}
