@@ -50,3 +50,11 @@ test "a second click on the last current does nothing" {
   send(tab, "left right down down")
   expect tab.is_visible("Reef restored") and tides_left(tab) == "1 tide left"
 }
+
+test "the sound stays off after a reload" {
+  tab = open_page("/")
+  tab.click("Turn sound off")
+  tab.reload()
+  send(tab, "down")
+  expect tab.is_visible("Turn sound on") and tides_left(tab) == "3 tides left"
+}

@@ -8,6 +8,7 @@ import ./rules/grid { Current }
 import ./rules/hint { Hint, hint_for }
 import ./rules/larvae { Larva, larvae_of }
 import ./rules/logbook { Logbook }
+import ./sound
 
 // What the page has to say about the player's last request.
 pub type Notice = wasted(Current) | hint(Hint)
@@ -64,6 +65,7 @@ pub fn aim_at(current: Current?) { @aim = current }
 
 pub fn send(current: Current) {
   if @status != :playing { return }
+  larvae = larvae_of(@reef, current)
   if not @game.play(current) {
     @notice = :wasted(current)
     return
@@ -71,9 +73,15 @@ pub fn send(current: Current) {
 
   clear_asides()
   run_tide()
+  sound.ring_tide(larvae)
+  if @status == :restored { celebrate() }
+}
+
+fn celebrate() {
+  sound.ring_restored()
 
   // There's no end to the wild reefs, so they'd only fill the logbook.
-  if @status == :restored and @dive is not :wild(_) { write_in_logbook(@dive.id(), @game) }
+  if @dive is not :wild(_) { write_in_logbook(@dive.id(), @game) }
 }
 
 fn write_in_logbook(id: Str, finished: Game) { @saved.change(it => it.record(id, finished)) }

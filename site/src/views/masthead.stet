@@ -1,6 +1,7 @@
 // The page's title, and the buttons that open its dialogs.
 import icons { Icon }
 import widgets/tooltips { Tooltips }
+import ../sound
 import ./atlas_dialog { AtlasDialog }
 import ./help_dialog { HelpDialog }
 
@@ -8,9 +9,19 @@ var shows_atlas = false
 var shows_help = false
 
 pub view Masthead() {
+  live sound_label = if sound.is_muted { "Turn sound on" } else { "Turn sound off" }
+
   <header class="masthead">
     <h1>"Color the Reef Again"</h1>
     <button class="ghost" on.click={@shows_atlas = true}><Icon name={icons.map}/>"Reefs"</button>
+    <button
+      class="ghost icon"
+      aria-label={@sound_label}
+      data-tip={@sound_label}
+      on.click={sound.toggle()}
+    >
+      <Icon name={if sound.is_muted { icons.volume_x } else { icons.volume_2 }}/>
+    </button>
     <button
       class="ghost icon"
       aria-label="How to play"

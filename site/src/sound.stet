@@ -1,0 +1,56 @@
+// Soft chimes, made as they're needed. Each kind has its own notes from one pentatonic scale, so
+// that any tide sounds well.
+import browser
+import storage
+import ./picture/motion { travel_time }
+import ./rules/larvae { Larva }
+import ./rules/reef { Kind }
+
+const scale = [0, 2, 4, 7, 9]
+const middle_c = 261.63
+
+live saved = storage.slot("is_muted", false)
+pub live is_muted = @saved.value
+
+// A browser allows sound only after a click or a key press, so this is made for the first note.
+var audio: AudioContext? = none
+
+pub fn toggle() { @saved.set(not @is_muted) }
+
+// Each larva that settles rings as it lands, a little after the one before.
+pub fn ring_tide(larvae: [Larva]) {
+  landings = larvae.filter(larva => larva.fate == :settles)
+  loudness = 0.12 / F64(max(1, landings.size)).sqrt()
+  for i, larva in landings {
+    ring(lowest_note(larva.kind) + i % 3, travel_time(larva.distance) + 0.03 * F64(i), loudness)
+  }
+}
+
+pub fn ring_restored() {
+  for i, note in [0, 2, 3, 5, 7, 8, 10] { ring(note, 1.0 + 0.11 * F64(i), 0.08) }
+}
+
+fn lowest_note(kind: Kind) -> Int { 2 * kind.range - 2 }
+
+fn frequency_of(note: Int) -> F64 {
+  semitones = 12 * (note / scale.size) + scale[note % scale.size]
+  middle_c * (F64(semitones) / 12.0).exp2()
+}
+
+expect frequency_of(4).is_near(440.0, 0.1) and frequency_of(9).is_near(880.0, 0.1)
+
+fn ring(note: Int, delay: F64, loudness: F64) {
+  if @is_muted { return }
+  if @audio is none and window.supports("AudioContext") { @audio = AudioContext() }
+  context = @audio else return
+  start = context.current_time + delay
+  tone = OscillatorNode(context, frequency: frequency_of(note), type: :sine)
+  volume = GainNode(context, gain: 0.0)
+  volume.gain.set_value_at_time(0.0, start)
+  volume.gain.linear_ramp_to_value_at_time(loudness, start + 0.015)
+  volume.gain.exponential_ramp_to_value_at_time(0.0005, start + 1.3)
+  tone.connect(volume)
+  volume.connect(context.destination)
+  tone.start(start)
+  tone.stop(start + 1.3)
+}
