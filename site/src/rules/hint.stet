@@ -8,9 +8,13 @@ pub type Hint = send(Current) | undo(tides: Int)
 // Names the next current on a shortest way, or else the fewest tides to take back so that there's a
 // way again. It's none if the reef is already restored.
 pub fn hint_for(game: Game) -> Hint? {
-  claim if result is some(:undo(_)) {
-    is_hopeless(game.reef(), game.puzzle.marks, game.tides_left())
+  spec marks = game.puzzle.marks
+  claim if result is some(:send(current)) {
+    not is_hopeless(game.reef().after(current), marks, game.tides_left() - 1)
   }
+
+  claim if result is some(:undo(_)) { is_hopeless(game.reef(), marks, game.tides_left()) }
+  claim (result is none) == (game.status() == :restored)
 
   if way_after(game, game.moves.size) is some(way) { return :send(try way.first()) }
   for kept in reverse 1..game.moves.size {

@@ -2,6 +2,7 @@
 //
 // reef.stet looks upstream from each rock. These look downstream from each coral, as a player does.
 import ./grid { Current, Spot }
+import ./larvae { larva_from }
 import ./reef { Reef }
 
 // There's a coral at `from`, and the first bare rock downstream of it is `distance` spaces away,
@@ -42,11 +43,18 @@ pub proof fn no_coral_without_a_larva(reef: Reef, current: Current, rock: Spot) 
   claim any distance in 1..=4 { gets_larva(reef, current, rock, distance) }
 }
 
-// Each coral seeds at most one rock: two rocks that are settled in one tide have different parents.
-pub proof fn one_rock_for_each_coral(reef: Reef, current: Current, a: Spot, b: Spot) {
-  require a != b and reef.at(a) == :bare and reef.at(b) == :bare
-  claim if reef.parent_of(a, current) is some(of_a) and reef.parent_of(b, current) is some(of_b) {
-    a.upstream(current, of_a.distance) != b.upstream(current, of_b.distance)
+// A coral's larva has just one place to land. With the law above, each seeds at most one rock.
+pub proof fn one_larva_for_each_coral(reef: Reef, current: Current, from: Spot, a: Int, b: Int) {
+  require sends_larva(reef, current, from, a) and sends_larva(reef, current, from, b)
+  claim a == b
+}
+
+// A preview never promises a coral that the tide won't bring.
+pub proof fn forecasts_come_true(reef: Reef, current: Current, from: Spot) {
+  claim if larva_from(reef, from, current) returns some(larva) {
+    if larva.fate == :settles {
+      reef.at(larva.to) == :bare and reef.after(current).at(larva.to) == :coral(larva.kind)
+    }
   }
 }
 

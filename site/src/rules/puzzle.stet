@@ -40,6 +40,7 @@ pub type Puzzle {
 // This is none unless the currents really do restore the reef.
 pub fn Puzzle.of(start: Reef, marks: [Mark], solution: [Current]) -> Puzzle? {
   claim (result is not none) == is_restored(start.after_all(solution), marks)
+  claim if result is some(puzzle) { puzzle.start == start and puzzle.marks == marks }
 
   if not is_restored(start.after_all(solution), marks) { return none }
   Puzzle { start, marks, solution }

@@ -26,8 +26,8 @@ pub fn generate(recipe: Recipe, seed: Int) -> Puzzle {
   }
 
   // The marks should matter, and after that a larger reef is better.
-  best = drafts.max_by(draft => (min(draft.decoy_percent, 50), draft.puzzle.start.bare_count()))
-  best?.puzzle else panic("there are no drafts")
+  drafts.sort_by(draft => (min(draft.decoy_percent, 50), draft.puzzle.start.bare_count()))
+  drafts[drafts.size - 1].puzzle
 }
 
 fn attempt(recipe: Recipe, edit rng: Rng) -> Draft? {
