@@ -1,14 +1,7 @@
-import test_tabs { css, wait }
+import test_tabs { css }
 import ./helpers { advice, open_page, send, tides_left }
 
 with test_tabs
-
-test "the reef is drawn in blue water" {
-  tab = open_page("/")
-  wait(1s)
-  water = tab.color_at(css(".ocean"), 20.0, 300.0)
-  expect water.b > water.r + 20 and water.a == 255
-}
 
 test "the goals and the tides follow the game to its end" {
   tab = open_page("/")
@@ -57,4 +50,20 @@ test "the sound stays off after a reload" {
   tab.reload()
   send(tab, "down")
   expect tab.is_visible("Turn sound on") and tides_left(tab) == "3 tides left"
+}
+
+test "everything fits the window, with the controls clear of the board" {
+  (width, height) = each((360, 640), (390, 800), (844, 390), (820, 1100), (1366, 650))
+  tab = open_page("/?reef=24")
+  tab.resize(width, height)
+  expect not tab.overflows_horizontally(css("html"))
+  board = tab.bounding_box(css(".board"))
+  for control in tab.bounding_boxes(css("button")) {
+    expect not control.overlaps(board) and control.y + control.height <= F64(height)
+  }
+}
+
+test "nothing that's clicked or pressed at random breaks the page" {
+  set_time_limit(120s)
+  open_page("/?reef=3").run_random_steps(60)
 }

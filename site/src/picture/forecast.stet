@@ -12,8 +12,18 @@ pub fn draw_forecast(pen: Pen, layout: Layout, edit sprites: Sprites, larvae: [L
   }
 
   for larva in larvae {
-    if larva.fate != :lost { draw_trail(pen, layout, larva, time) }
+    if larva.fate == :settles or loses_to_another_kind(larva, larvae) {
+      draw_trail(pen, layout, larva, time)
+    }
   }
+}
+
+// A race between larvae of one kind changes nothing, so it would only be clutter.
+fn loses_to_another_kind(larva: Larva, larvae: [Larva]) -> Bool {
+  larva.fate == :outraced
+    and larvae.any(
+      rival => rival.fate == :settles and rival.to == larva.to and rival.kind != larva.kind
+    )
 }
 
 fn draw_bud(pen: Pen, layout: Layout, edit sprites: Sprites, larva: Larva) {

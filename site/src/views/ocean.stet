@@ -5,9 +5,34 @@ import ../picture/motion { Motion }
 import ../picture/scene { Scene }
 import ../picture/sprites { Sprites }
 import ../play
+import ../rules/puzzle { depth_of }
+import ../rules/reef { Cell, Reef }
 
 pub view Ocean() {
-  <canvas class="ocean" role="img" aria-label="The reef" on.mount={await animate(element)}></canvas>
+  <canvas
+    class="ocean"
+    role="img"
+    aria-label={describe(play.reef)}
+    on.mount={await animate(element)}
+  ></canvas>
+}
+
+// The picture in words, for a screen reader.
+fn describe(reef: Reef) -> Text {
+  var words = "The reef, from left to right."
+  for row, cells in reef.rows {
+    words.add(" At {depth_of(row)} m: {cells.map(name_of).join(", ")}.")
+  }
+
+  words
+}
+
+fn name_of(cell: Cell) -> Text {
+  match cell {
+    :water => "water"
+    :bare => "bare rock"
+    :coral(kind) => kind.label.lower_ascii()
+  }
 }
 
 fn animate(canvas: HTMLCanvasElement) {

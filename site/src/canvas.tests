@@ -1,0 +1,106 @@
+// Reads the reef back from the canvas's pixels.
+import test_tabs { BrowserTab, TestColor, css, wait }
+import ./helpers { open_page, send }
+
+with test_tabs
+
+// Old Turtle has all four kinds, on 7 rows of 7 tiles.
+fn open_turtle() -> BrowserTab {
+  tab = open_page("/?reef=17")
+  wait(1s)
+  tab
+}
+
+// A pixel of Old Turtle, in tiles from the center of the top left one.
+fn pixel(tab: BrowserTab, across: F64, down: F64) -> TestColor {
+  board = tab.bounding_box(css(".board"))
+  tile = min(board.width / 9.0, board.height / 7.7).floor()
+  x = board.x + board.width / 2.0 + (across - 3.0) * tile
+  y = board.y + board.height / 2.0 + (down - 3.0) * tile
+  tab.color_at(css(".ocean"), x, y)
+}
+
+// Names a color as a sketch would.
+fn symbol_of(color: TestColor) -> Text {
+  TestColor { r, g, b, .. } = color
+  if r > 140 and (r - b).abs() < 25 and (r - g).abs() < 20 { return "o" }
+  if g > 110 and g > r + 40 and g > b + 15 { return "P" }
+  if r < 110 { return "." }
+  if b > r { return "F" }
+  if g > b + 30 { "B" } else { "S" }
+}
+
+fn drawn_reef(tab: BrowserTab) -> List<Text> {
+  List.filled_by(7, row => {
+    List.filled_by(7, column => symbol_of(pixel(tab, F64(column), F64(row) + 0.17))).join(" ")
+  })
+}
+
+const after_three_tides: List<Text> = [
+  ". . . P . . .",
+  "P P . P . B o",
+  ". F o B B B .",
+  ". . F F o . .",
+  ". F F F o o .",
+  ". S o S o o .",
+  "S S . S . o o",
+]
+
+test "each coral is drawn on its rock, and Undo bleaches the newest" {
+  tab = open_turtle()
+  send(tab, "left right up")
+  expect drawn_reef(tab) == after_three_tides
+
+  tab.click("Undo")
+  wait(1s)
+  expect drawn_reef(tab) == [
+    ". . . o . . .",
+    "P P . P . o o",
+    ". o o B B B .",
+    ". . o o o . .",
+    ". F F F o o .",
+    ". o o o o o .",
+    "S S . S . o o",
+  ]
+}
+
+test "with less motion, a tide is drawn in the next frame" {
+  tab = open_turtle()
+  tab.set_reduced_motion(true)
+  for key in ["left", "right", "up"] { tab.press(key) }
+  wait(250ms)
+  expect drawn_reef(tab) == after_three_tides
+}
+
+test "the gauge has each kind's color at its marked depth" {
+  tab = open_turtle()
+  gauge = List.filled_by(7, row => symbol_of(pixel(tab, -0.98, F64(row) - 0.125)))
+  expect gauge.join(" ") == "P B F . . S ."
+  expect tab.texts(css(".goal strong")) == ["to 2 m", "to 6 m", "to 3 m", "to 1 m"]
+}
+
+// The colors of the rings on the four rocks that a current going left would settle, and on one
+// that it wouldn't.
+fn buds(tab: BrowserTab) -> Text {
+  rocks = [(0.0, 1.0), (3.0, 2.0), (1.0, 4.0), (0.0, 6.0), (5.0, 2.0)]
+  rocks.map(((across, down)) => symbol_of(pixel(tab, across - 0.252, down + 0.07))).join(" ")
+}
+
+test "pointing at a current puts a bud on each rock that it would settle" {
+  tab = open_turtle()
+  tab.hover("Current left")
+  wait(1s)
+  expect buds(tab) == "P B F S o"
+  tab.hover("Hint")
+  wait(1s)
+  expect buds(tab) == "o o o o o"
+}
+
+test "a screen reader is told what the canvas shows" {
+  tab = open_page("/?reef=3")
+  send(tab, "left")
+  expect tab.name_of(css(".ocean"))
+    == "The reef, from left to right. At 1 m: water, brain coral, brain coral, water."
+      + " At 2 m: bare rock, bare rock, staghorn, staghorn."
+      + " At 3 m: water, bare rock, bare rock, water."
+}
