@@ -176,7 +176,7 @@ body { background: #07182e }
 
 .outcome h3 { margin: 0; font: italic 500 1.5rem / 1.2 var(--font-heading) }
 .outcome p { margin: 0; color: var(--soft-ink); font-size: 0.875rem; line-height: 1.2rem }
-.outcome .primary { min-height: 2.6rem }
+.outcome .primary { min-height: 2.6rem; margin-top: 0.4rem }
 
 @keyframes surface {
   from { opacity: 0; translate: 0 0.5rem }
@@ -255,6 +255,7 @@ body { background: #07182e }
 .ranges small { color: var(--soft-ink) }
 
 @media (max-width: 720px) {
+  .sea-sheet { padding: 1rem 0.8rem }
   .help { grid-template-columns: 1fr }
   .reefs { grid-template-columns: repeat(3, 1fr) }
 }
@@ -288,7 +289,13 @@ body { background: #07182e }
 }
 
 @media (max-height: 620px) and (min-width: 561px) and (orientation: landscape) {
-  .stage { grid-template-rows: auto minmax(12rem, 1fr); column-gap: 0.5rem; padding: 0 0.75rem 0.4rem }
+  .stage {
+    grid-template-rows: auto minmax(12rem, 1fr);
+    grid-template-columns: minmax(0, 1fr) min(22.5rem, 50%);
+    column-gap: 0.5rem;
+    padding: 0 0.75rem 0.4rem;
+  }
+
   .masthead h1 { font-size: 1.2rem }
   .panel { gap: 0.3rem; padding: 0.6rem 0.8rem 0.2rem }
   .title h2 { font-size: 1.2rem }
@@ -314,4 +321,5 @@ body { background: #07182e }
   .currents { grid-template: "left up down right" 3.5rem / 1fr 1fr 1fr 1fr; margin-top: 0.4rem }
   .outcome { gap: 0.15rem; min-height: 6.65rem }
   .outcome h3 { font-size: 1.2rem }
+  .outcome .primary { min-height: 2.3rem; margin-top: 0.3rem }
 }

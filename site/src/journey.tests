@@ -11,7 +11,7 @@ fn outcome(tab: BrowserTab) -> List<Text> { tab.texts(css(".outcome h3, .outcome
 test "a restored reef leads to the next, which starts afresh" {
   tab = open_page("/")
   send(tab, "down left right")
-  expect outcome(tab) == ["Reef restored", "3 tides, the fewest possible. That earns a pearl."]
+  expect outcome(tab) == ["Reef restored", "A pearl, for taking only 3 tides."]
   tab.press("enter")
   expect reef_name(tab) == "Stepping Stones" and tab.address() == "/?reef=2"
   expect moves(tab) == "" and tab.texts(css(".cover strong")) == ["1 of 6"]
@@ -37,7 +37,7 @@ test "Back returns to the reef before" {
 test "using the spare tide restores the reef, but earns no pearl" {
   tab = open_page("/?reef=3")
   send(tab, "left down down left")
-  expect outcome(tab) == ["Reef restored", "It took 4 tides. A pearl is for doing it in 3."]
+  expect outcome(tab) == ["Reef restored", "It took 4 tides. Do it in 3 for a pearl."]
 }
 
 test "a mark that can't be reached any more is pointed out" {

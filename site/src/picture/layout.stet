@@ -10,7 +10,15 @@ const end_room = 0.35
 const largest_tile = 128.0
 
 // A tile is the square that one rock stands in, and `grid` is all of the tiles.
-pub data Layout { width: F64, height: F64, grid: Area, tile: F64, columns: Int, rows: Int }
+pub data Layout {
+  width: F64,
+  height: F64,
+  board: Area,
+  grid: Area,
+  tile: F64,
+  columns: Int,
+  rows: Int,
+}
 
 // Centers the largest grid that fits in the board, which is a part of a canvas of the given size.
 pub fn Layout.new(width: F64, height: F64, board: Area, columns: Int, rows: Int) -> Layout {
@@ -24,7 +32,7 @@ pub fn Layout.new(width: F64, height: F64, board: Area, columns: Int, rows: Int)
     height: tile * F64(rows),
   }
 
-  Layout { width, height, grid, tile, columns, rows }
+  Layout { width, height, board, grid, tile, columns, rows }
 }
 
 pub fn Layout.center(self, spot: Spot) -> Point {

@@ -28,7 +28,7 @@ fn draw_swimmer(pen: Pen, layout: Layout, school: Int, fish: Int, time: F64) {
   length = (layout.width / 70.0).clamp(9.0, 17.0) * mix(0.75, 1.2, scatter(school, 80))
   swum = facing * time * mix(1.4, 2.8, scatter(school, 81)) * length
   place = layout.width * (0.55 + 0.38 * F64(school)) + 2.2 * length * F64(fish)
-  level = layout.height * (0.07 + 0.8 * (0.618 * F64(school)).floor_mod(1.0))
+  level = layout.board.top + 0.9 * layout.board.height * (0.618 * F64(school)).floor_mod(1.0)
   bob = 0.6 * length * (0.9 * time + F64(id)).sin()
 
   pen.save()
@@ -57,13 +57,14 @@ fn draw_body(pen: Pen, color: Str, flick: F64) {
 
 // The garden opens outward from the middle as joy goes from 0 to 1.
 pub fn draw_garden(pen: Pen, layout: Layout, edit sprites: Sprites, joy: F64, time: F64) {
-  spacing = layout.tile * 0.42
+  room = (1.2 * (layout.height - layout.grid.bottom())).clamp(0.5 * layout.tile, layout.tile)
+  spacing = room * 0.42
   for plant in 0..=(layout.width / spacing).to_int_clamped(0, 200) {
     x = spacing * (F64(plant) + 0.6 * scatter(plant, 90))
     from_middle = (x / layout.width - 0.5).abs()
     grown = (3.0 * joy - 3.6 * from_middle).clamp(0.0, 1.0)
     if grown == 0.0 { continue }
-    size = grown * layout.tile * mix(0.55, 0.95, scatter(plant, 91)) * (1.0 + 1.3 * from_middle)
+    size = grown * room * mix(0.55, 0.95, scatter(plant, 91)) * (1.0 + 1.3 * from_middle)
     kind = Kind.all[(4.0 * scatter(plant, 92)).floor().to_int_clamped(0, 3)]
     pen.save()
     pen.translate(x, layout.height + 0.06 * size)

@@ -6,7 +6,7 @@ import ./paint { Pen, mix, scatter, vertical_fade }
 pub fn draw_sea(pen: Pen, layout: Layout, health: F64, time: F64) {
   saturation = mix(46.0, 92.0, health)
   pen.fill_style = vertical_fade(pen, 0.0, layout.height, [
-    "hsl(188 {saturation}% {mix(32.0, 35.0, health)}%)",
+    "hsl(188 {saturation}% 30%)",
     "hsl(202 {saturation}% {mix(25.0, 31.0, health)}%)",
     "hsl(218 {saturation}% {mix(15.0, 21.0, health)}%)",
   ])

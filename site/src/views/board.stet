@@ -12,7 +12,9 @@ pub view Board() {
   var press: Press? = none
 
   fn begin(event: PointerEvent) {
-    if event.button != 0 or @press is not none { return }
+    // A second finger is ignored. The same pointer may start over, in case a menu hid its release.
+    if @press is some(held) and held.pointer != event.id { return }
+    if event.button != 0 or event.ctrl { return }
     @press = Press { pointer: event.id, x: event.x, y: event.y }
   }
 

@@ -38,9 +38,9 @@ view Success() {
 
   <h3>"Reef restored"</h3>
   if @game.puzzle.earns_pearl(@game.moves) {
-    <p><Pearl/>"{@game.moves.size} tides, the fewest possible. That earns a pearl."</p>
+    <p><Pearl/>"A pearl, for taking only {@game.moves.size} tides."</p>
   } else {
-    <p>"It took {@game.moves.size} tides. A pearl is for doing it in {@game.puzzle.par()}."</p>
+    <p>"It took {@game.moves.size} tides. Do it in {@game.puzzle.par()} for a pearl."</p>
   }
   if play.dive.next() is some(next) {
     <button class="primary" autofocus on.click={router.push(play.address_of(next))}>
