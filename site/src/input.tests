@@ -65,3 +65,11 @@ test "a second finger doesn't disturb a swipe" {
   tab.finger_up()
   expect moves(tab) == "right"
 }
+
+test "an arrow key that's held down spends one tide" {
+  tab = open_page("/?reef=3")
+  tab.key_down("left")
+  tab.key_repeat("left")
+  tab.key_up("left")
+  expect moves(tab) == "left"
+}

@@ -139,3 +139,15 @@ test "a wild reef is the same after a reload, and leads to another" {
   tab.click("Find a wild reef")
   expect reef_name(tab) != name and moves(tab) == ""
 }
+
+test "two tabs that play at once both keep their reefs" {
+  first = open_page("/?reef=1")
+  second = open_page("/?reef=2")
+  for (one, other) in [("down", "up"), ("left", "right"), ("right", "right")] {
+    first.press(one)
+    second.press(other)
+  }
+
+  first.click("Reefs")
+  expect first.texts(css(".tally")) == ["2 of 24 restored · 2 pearls"]
+}
