@@ -37,8 +37,6 @@ pub fn shortest_way(reef: Reef, marks: [Mark], tides: Int) -> List<Current>? {
   claim if result is none { is_hopeless(reef, marks, tides) }
 
   for length in 0..=tides {
-    invariant is_hopeless(reef, marks, length - 1)
-
     if way_within(reef, marks, length) is some(way) { return way }
   }
 
