@@ -79,6 +79,26 @@ test "the gauge has each kind's color at its marked depth" {
   expect tab.texts(css(".goal strong")) == ["to 2 m", "to 6 m", "to 3 m", "to 1 m"]
 }
 
+// What's on the corner of the badge at the end of each row.
+fn verdicts(tab: BrowserTab) -> Text {
+  corners = List.filled_by(7, row => match symbol_of(pixel(tab, 7.33, F64(row) + 0.29)) {
+    "o" => "tick"
+    "S" => "cross"
+    else => "-"
+  })
+
+  corners.join(" ")
+}
+
+test "a badge gets a tick when its mark is reached, and a cross when it's missed" {
+  tab = open_turtle()
+  expect verdicts(tab) == "- - - - - - -"
+
+  // The organ pipe takes all of the brain coral's row, and then the others go up to theirs.
+  send(tab, "left right right right up")
+  expect verdicts(tab) == "tick cross tick - - tick -"
+}
+
 // The colors of the rings on the four rocks that a current going left would settle, and on one
 // that it wouldn't.
 fn buds(tab: BrowserTab) -> Text {
