@@ -26,12 +26,29 @@ test "a player who comes back picks up at the first reef that they haven't resto
   expect reef_name(tab) == "Stepping Stones"
 }
 
-test "Back returns to the reef before" {
-  tab = open_page("/?reef=1")
+test "Back returns to the reef before, even if the first address didn't name it" {
+  tab = open_page(each("/?reef=1", "/", "/?reef=99"))
   send(tab, "down left right")
   tab.click("Next reef")
   tab.back()
   expect reef_name(tab) == "First Light" and moves(tab) == ""
+  tab.forward()
+  expect reef_name(tab) == "Stepping Stones"
+}
+
+test "a reload starts the same reef over, even if the first address didn't name it" {
+  tab = open_page("/")
+  send(tab, "down left right")
+  tab.reload()
+  expect reef_name(tab) == "First Light" and moves(tab) == ""
+}
+
+test "naming the first reef in the address adds no step for Back" {
+  tab = open_page("/?reef=3")
+  tab.visit("/")
+  expect tab.address() == "/?reef=1"
+  tab.back()
+  expect reef_name(tab) == "The Race"
 }
 
 test "using the spare tide restores the reef, but earns no pearl" {

@@ -35,8 +35,10 @@ pub live forecast: List<Larva> = match @aim {
 // The outcome waits until the last larvae have landed.
 pub live is_over = @status != :playing and not run_tide.running
 
+fn named_dive() -> Dive? { Dive.parse(try router.query("reef")) }
+
 fn dive_at_address() -> Dive {
-  if Dive.parse(router.query("reef") else "") is some(named) { return named }
+  if named_dive() is some(named) { return named }
   first_unrestored(@logbook) else todays_dive()
 }
 
@@ -54,6 +56,9 @@ task follow_address {
   restart on router.query("reef")
 
   wanted = dive_at_address()
+
+  // An address that names no reef means another one once this is restored, so Back would miss it.
+  if named_dive() is none { router.replace(address_of(wanted)) }
   if wanted == @dive { return }
   @dive = wanted
   @chart = wanted.chart()
