@@ -20,3 +20,5 @@ pub fn tides_left(tab: BrowserTab) -> Text { tab.texts(css(".tides p")).join("")
 pub fn advice(tab: BrowserTab) -> Text { tab.texts(css(".advice")).join("") }
 
 pub fn moves(tab: BrowserTab) -> Text { tab.texts(css(".tides .spent")).join(" ") }
+
+pub fn reef_name(tab: BrowserTab) -> Text { tab.texts(css(".title h2")).join("") }

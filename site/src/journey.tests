@@ -1,10 +1,8 @@
 // Going from reef to reef, each way that a game can end, and what's remembered.
 import test_tabs { BrowserTab, css, open_blank_tab }
-import ./helpers { advice, moves, open_page, send }
+import ./helpers { advice, moves, open_page, reef_name, send }
 
 with test_tabs
-
-fn reef_name(tab: BrowserTab) -> Text { tab.texts(css(".title h2")).join("") }
 
 fn outcome(tab: BrowserTab) -> List<Text> { tab.texts(css(".outcome h3, .outcome p")) }
 
@@ -155,6 +153,19 @@ test "a wild reef is the same after a reload, and leads to another" {
   follow_hints(tab, 5)
   tab.click("Find a wild reef")
   expect reef_name(tab) != name and moves(tab) == ""
+}
+
+// dive.tests pins these in native code, and a player gets them from JavaScript.
+test "a shared address opens its pinned reef, where a way that worked still does" {
+  (id, name, way, rocks) = each(
+    ("wild-0", "Wild Reef 0", "left right left down up", 19),
+    ("2028-02-29", "February 29, 2028", "up down right left down right", 33),
+  )
+
+  tab = open_page("/?reef={id}")
+  send(tab, way)
+  expect reef_name(tab) == name and tab.is_visible("Reef restored")
+  expect tab.texts(css(".cover strong")) == ["{rocks} of {rocks}"]
 }
 
 test "two tabs that play at once both keep their reefs" {
