@@ -1,0 +1,52 @@
+// What the browser's storage holds, and what the page makes of it.
+import json
+import test_tabs { BrowserTab, css, open_blank_tab }
+import ./atlas/atlas { charts }
+import ./helpers { open_page, reef_name, send }
+
+with test_tabs
+
+fn open_with_logbook(address: Str, saved: Str) -> BrowserTab {
+  tab = open_blank_tab()
+  tab.store(:local, "logbook", saved)
+  tab.set_frame_rate(5)
+  tab.visit(address)
+  tab
+}
+
+test "a win is saved under its reef's id, in the order that it was played" {
+  tab = open_page("/?reef=4")
+  send(tab, "left up down down")
+  expect tab.stored(:local, "logbook") == some(`{"best":{"4":["left","up","down","down"]}}`)
+}
+
+test "a wild reef isn't logged" {
+  saved = `{"best":{"1":["down","left","right"]}}`
+  tab = open_with_logbook("/?reef=wild-0", saved)
+  send(tab, "left right left down up")
+  expect tab.is_visible("Reef restored")
+  expect tab.stored(:local, "logbook") == some(saved)
+}
+
+test "a logbook from an earlier visit is read, and play picks up at its first gap" {
+  saved = `{"best":{"3":["left","down","down","left"],"1":["down","left","right"]}}`
+  tab = open_with_logbook("/", saved)
+  expect reef_name(tab) == "Stepping Stones"
+  tab.click("Reefs")
+  expect tab.texts(css(".is-restored"))
+    == ["First Light restored, with a pearl", "The Race restored"]
+  expect tab.count(css(".is-restored circle")) == 20 and tab.count(css(".is-restored .bare")) == 0
+}
+
+test "a player who has restored every charted reef comes back to today's" {
+  ways = Map.of(List.filled_by(charts.size, i => i), i => ("{i + 1}", charts[i].puzzle.solution))
+  tab = open_with_logbook("/", `{"best":` + json.encode(ways) + `}`)
+  expect reef_name(tab) == "March 1, 2027" and tab.address() == "/?reef=2027-03-01"
+}
+
+test "a reef can be restored when there's no room to save it" {
+  tab = open_page("/")
+  tab.set_storage_full(true)
+  send(tab, "down left right")
+  expect tab.is_visible("Reef restored") and tab.stored(:local, "logbook") is none
+}
