@@ -23,6 +23,7 @@ pub fn Game.status(self) -> Status {
   }
 
   claim (result == :restored) == (is_covered and has_every_mark)
+  claim (result == :misplaced) == (is_covered and not has_every_mark)
   claim (result == :playing) == (not is_covered and @tides_left() > 0)
 
   reef = @reef()
@@ -32,9 +33,12 @@ pub fn Game.status(self) -> Status {
 }
 
 // A current that would settle nothing is refused, so that a slip doesn't cost a tide.
+pub spec fn Game.accepts(self, current: Current) -> Bool {
+  @status() == :playing and @reef().after(current) != @reef()
+}
+
 pub fn Game.play(edit self, current: Current) -> Bool {
-  spec before = old @reef()
-  claim result == (old @status() == :playing and before.after(current) != before)
+  claim result == old @accepts(current)
   claim if result { @moves == old @moves + [current] } else { identical(self, old self) }
   claim @puzzle == old @puzzle
 
@@ -44,6 +48,24 @@ pub fn Game.play(edit self, current: Current) -> Bool {
   true
 }
 
-pub fn Game.undo(edit self) { _ = @moves.pop() }
+pub fn Game.undo(edit self) {
+  claim @moves == (old @moves)[..max(0, old @moves.size - 1)] and @puzzle == old @puzzle
 
-pub fn Game.restart(edit self) { @moves.clear() }
+  _ = @moves.pop()
+}
+
+pub fn Game.restart(edit self) {
+  claim @moves.is_empty() and @puzzle == old @puzzle
+
+  @moves.clear()
+}
+
+// A player who has kept to the puzzle's solution can send its next current, and wins at its end.
+pub proof fn solutions_can_be_played(game: Game) {
+  require game.moves.size <= game.puzzle.par()
+  require game.moves == game.puzzle.solution[..game.moves.size]
+  claim match game.puzzle.solution.get(game.moves.size) {
+    some(next) => game.accepts(next)
+    none => game.status() == :restored and game.puzzle.earns_pearl(game.moves)
+  }
+}

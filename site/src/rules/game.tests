@@ -22,6 +22,12 @@ test "a puzzle is refused unless its own currents restore it" {
   expect Puzzle.of(start, [Mark { kind: :brain, row: 2 }], [:right, :down]) is none
 }
 
+test "a puzzle is refused if one of its own currents settles nothing" {
+  start = sketch.read("B o S\n. o .")
+  expect Puzzle.of(start, [], [:up, :right, :down]) is none
+  expect Puzzle.of(start, [], [:right, :down, :down]) is none
+}
+
 test "a reef is restored once it's covered and its marks are reached" {
   expect played([:right]).status() == :playing
   expect played([:right, :down]).status() == :restored

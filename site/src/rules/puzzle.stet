@@ -29,6 +29,14 @@ pub fn is_restored(reef: Reef, marks: [Mark]) -> Bool {
   reef.is_covered() and marks.all(mark => mark.progress(reef) == :reached)
 }
 
+// A game refuses a current that settles nothing, so a solution mustn't have one.
+spec fn wastes_no_tide(start: Reef, currents: [Current]) -> Bool {
+  every tide in 0..currents.size {
+    before = start.after_all(currents[..tide])
+    before.after(currents[tide]) != before
+  }
+}
+
 // Every target comes from a real sequence of currents on that reef. Only Puzzle.of can make one.
 pub type Puzzle {
   pub readonly start: Reef,
@@ -36,19 +44,32 @@ pub type Puzzle {
   pub readonly solution: List<Current>,
 }
   claim is_restored(@start.after_all(@solution), @marks)
+  claim wastes_no_tide(@start, @solution)
 
-// This is none unless the currents really do restore the reef.
+// This is none unless the currents really do restore the reef, and each one settles a rock.
 pub fn Puzzle.of(start: Reef, marks: [Mark], solution: [Current]) -> Puzzle? {
-  claim (result is not none) == is_restored(start.after_all(solution), marks)
-  claim if result is some(puzzle) { puzzle.start == start and puzzle.marks == marks }
+  claim (result is not none)
+    == (is_restored(start.after_all(solution), marks) and wastes_no_tide(start, solution))
+  claim if result is some(puzzle) {
+    puzzle.start == start and puzzle.marks == marks and puzzle.solution == solution
+  }
 
   if not is_restored(start.after_all(solution), marks) { return none }
+  for tide, current in solution {
+    before = start.after_all(solution[..tide])
+    if before.after(current) == before { return none }
+  }
+
   Puzzle { start, marks, solution }
 }
 
 pub fn Puzzle.par(self) -> Int { @solution.size }
 
-pub fn Puzzle.tide_limit(self) -> Int { @par() + spare_tides }
+pub fn Puzzle.tide_limit(self) -> Int {
+  claim result == @solution.size + 1
+
+  @par() + spare_tides
+}
 
 // A pearl is for restoring the reef without the spare tide.
 pub fn Puzzle.earns_pearl(self, moves: [Current]) -> Bool { moves.size <= @par() }

@@ -6,6 +6,7 @@ fn check_puzzle(recipe: Recipe, seed: Int) {
   expect puzzle.start.width() <= recipe.columns and puzzle.start.height() <= recipe.rows
   expect Set.of(puzzle.marks.map(mark => mark.row)).size == recipe.kinds
   expect puzzle.marks.all(mark => mark.progress(puzzle.start) == :open)
+  expect shortest_way(puzzle.start, puzzle.marks, puzzle.par() - 1) is none
 
   var game = Game(puzzle)
   for current in puzzle.solution { expect game.play(current) }
