@@ -21,6 +21,11 @@ test "when there's no way on, a hint says how far to go back" {
   expect hint_for(hourglass([:left, :right, :down, :down, :left])) == some(:undo(4))
 }
 
+test "a hint takes back no more tides than it has to" {
+  expect hint_for(hourglass([:down, :left, :right])) == some(:undo(1))
+  expect hint_for(hourglass([:down, :left, :right, :down, :left])) == some(:undo(3))
+}
+
 test "a hint goes back to the start if the first tide lost a mark" {
   start = sketch.read("B o S\n. o .")
   marks = [Mark { kind: :brain, row: 1 }]

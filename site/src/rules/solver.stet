@@ -1,6 +1,6 @@
 // Finds a way to restore a reef by trying every sequence of currents. A puzzle has only a handful
 // of tides, so that's quick enough, and it can be proved to miss nothing.
-import ./grid { Current }
+import ./grid { Current, Spot }
 import ./puzzle { Mark, is_restored }
 import ./reef { Reef }
 
@@ -41,4 +41,14 @@ pub fn shortest_way(reef: Reef, marks: [Mark], tides: Int) -> List<Current>? {
   }
 
   none
+}
+
+// The search tries currents that a game would refuse, but a shortest way never begins with one.
+pub proof fn first_current_settles(reef: Reef, marks: [Mark], way: [Current]) {
+  require way.size > 0 and is_restored(reef.after_all(way), marks)
+  require is_hopeless(reef, marks, way.size - 1)
+  claim reef.after(way[0]) != reef and not reef.is_covered()
+
+  // If it settled nothing, the rest of the way would do without it.
+  prove not is_restored(reef.after_all(way[1..]), marks)
 }
