@@ -7,9 +7,46 @@ pub type Fate = settles | outraced | lost
 
 pub data Larva { kind: Kind, from: Spot, to: Spot, distance: Int, fate: Fate }
 
+// The larvae that settle are just the corals that the tide adds, by rock and by color.
+pub spec fn foretells(larvae: [Larva], reef: Reef, current: Current) -> Bool {
+  next = reef.after(current)
+  is_true = every larva in larvae {
+    if larva.fate == :settles {
+      reef.at(larva.to) == :bare and next.at(larva.to) == :coral(larva.kind)
+    }
+  }
+
+  is_complete = every rock: Spot {
+    if next.at(rock) != reef.at(rock) { one_settles_on(rock, larvae) }
+  }
+
+  is_true and is_complete
+}
+
+spec fn one_settles_on(rock: Spot, larvae: [Larva]) -> Bool {
+  any larva in larvae { larva.fate == :settles and larva.to == rock }
+}
+
 // There's one for each living coral.
 pub fn larvae_of(reef: Reef, current: Current) -> List<Larva> {
-  reef.rocks().filter_map(spot => larva_from(reef, spot, current))
+  claim foretells(result, reef, current)
+
+  larvae = reef.rocks().filter_map(spot => larva_from(reef, spot, current))
+
+  // A new coral's larva is the one from its parent.
+  prove every rock: Spot {
+    if reef.after(current).at(rock) != reef.at(rock) { one_settles_on(rock, larvae) }
+  } by {
+    if reef.at(rock) == :bare and reef.parent_of(rock, current) is some(parent) {
+      from = rock.upstream(current, parent.distance)
+      prove reef.rocks().has(from)
+      prove larva_from(reef, from, current) is some(larva)
+        and larva.fate == :settles
+        and larva.to == rock
+    }
+  }
+
+  larvae
 }
 
 pub fn larva_from(reef: Reef, from: Spot, current: Current) -> Larva? {

@@ -70,6 +70,8 @@ pub fn Reef.after(self, current: Current) -> Reef {
 
 // Every spot that has a rock, bare or settled, from the top left.
 pub fn Reef.rocks(self) -> List<Spot> {
+  claim every spot: Spot { result.has(spot) == (@at(spot) != :water) }
+
   var spots = List<Spot>()
   for row, cells in @rows {
     for column, cell in cells {
