@@ -99,21 +99,31 @@ test "a badge gets a tick when its mark is reached, and a cross when it's missed
   expect verdicts(tab) == "tick cross tick - - tick -"
 }
 
-// The colors of the rings on the four rocks that a current going left would settle, and on one
-// that it wouldn't.
-fn buds(tab: BrowserTab) -> Text {
-  rocks = [(0.0, 1.0), (3.0, 2.0), (1.0, 4.0), (0.0, 6.0), (5.0, 2.0)]
+// The colors of the rings on these rocks.
+fn buds(tab: BrowserTab, rocks: [(F64, F64)]) -> Text {
   rocks.map(((across, down)) => symbol_of(pixel(tab, across - 0.252, down + 0.07))).join(" ")
 }
 
 test "pointing at a current puts a bud on each rock that it would settle" {
+  // A current going left would settle all of these but the last.
+  rocks = [(0.0, 1.0), (3.0, 2.0), (1.0, 4.0), (0.0, 6.0), (5.0, 2.0)]
   tab = open_turtle()
   tab.hover("Current left")
   wait(1s)
-  expect buds(tab) == "P B F S o"
+  expect buds(tab, rocks) == "P B F S o"
   tab.hover("Hint")
   wait(1s)
-  expect buds(tab) == "o o o o o"
+  expect buds(tab, rocks) == "o o o o o"
+}
+
+test "a preview later in the game is of the reef as it stands" {
+  // The third tide settles all of these but the last, as after_three_tides shows.
+  rocks = [(3.0, 0.0), (5.0, 1.0), (1.0, 2.0), (2.0, 3.0), (3.0, 3.0), (1.0, 5.0), (3.0, 5.0), (4.0, 3.0)]
+  tab = open_turtle()
+  send(tab, "left right")
+  tab.hover("Current up")
+  wait(1s)
+  expect buds(tab, rocks) == "P B F F F S S o"
 }
 
 test "a screen reader is told what the canvas shows" {

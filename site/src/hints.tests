@@ -3,6 +3,8 @@ import ./helpers { advice, moves, open_page, send }
 
 with test_tabs
 
+const welcome = "Pick an arrow, or swipe across the reef."
+
 test "a hint names a current and previews it, without sending it" {
   tab = open_page("/?reef=3")
   tab.click("Hint")
@@ -20,6 +22,26 @@ test "a hint says how far to undo, even once the game is lost" {
   send(tab, "left down")
   tab.click("Hint")
   expect tab.texts(css(".outcome p")) == ["It can't be restored from here. Undo 3 tides."]
+}
+
+test "a hint and its preview go when the reef changes" {
+  tab = open_page("/?reef=3")
+  send(tab, "left down")
+  tab.press("h")
+  expect advice(tab) == "Try sending the current left." and tab.count(css(".aimed")) == 1
+  tab.press("z")
+  expect advice(tab) == "" and tab.count(css(".aimed")) == 0
+
+  tab.press("h")
+  expect advice(tab) == "Try sending the current down." and tab.count(css(".aimed")) == 1
+  tab.press("r")
+  expect advice(tab) == welcome and tab.count(css(".aimed")) == 0
+
+  tab.click("Hint")
+  tab.click("Reefs")
+  expect advice(tab) == "Try sending the current left." and tab.count(css(".aimed")) == 1
+  tab.click("Little Arch")
+  expect advice(tab) == welcome and tab.count(css(".aimed")) == 0
 }
 
 test "hints alone restore the last and largest reef" {

@@ -5,32 +5,24 @@ import time
 import ./dive { Dive, first_unrestored, wild_reef_count }
 import ./rules/game { Game }
 import ./rules/grid { Current }
-import ./rules/hint { Hint, hint_for }
-import ./rules/larvae { Larva, larvae_of }
+import ./rules/larvae { larvae_of }
 import ./rules/logbook { Logbook }
+import ./rules/session { Session }
 import ./sound
-
-// What the page has to say about the player's last request.
-pub type Notice = wasted(Current) | hint(Hint)
 
 live saved = storage.slot("logbook", Logbook())
 pub live logbook = @saved.value
 
 pub var dive = dive_at_address()
 pub var chart = @dive.chart()
-pub var game = Game(@chart.puzzle)
-pub var notice: Notice? = none
+var session = Session(@chart.puzzle)
 
-// The current that the player is thinking of sending.
-pub var aim: Current? = none
-
+pub live game = @session.game
+pub live notice = @session.notice
+pub live aim = @session.aim
+pub live forecast = @session.forecast()
 pub live reef = @game.reef()
 pub live status = @game.status()
-
-pub live forecast: List<Larva> = match @aim {
-  some(current) if @status == :playing => larvae_of(@reef, current)
-  else => []
-}
 
 // The outcome waits until the last larvae have landed.
 pub live is_over = @status != :playing and not run_tide.running
@@ -62,21 +54,14 @@ task follow_address {
   if wanted == @dive { return }
   @dive = wanted
   @chart = wanted.chart()
-  @game = Game(@chart.puzzle)
-  clear_asides()
+  @session = Session(@chart.puzzle)
 }
 
-pub fn aim_at(current: Current?) { @aim = current }
+pub fn aim_at(current: Current?) { @session.aim = current }
 
 pub fn send(current: Current) {
-  if @status != :playing { return }
   larvae = larvae_of(@reef, current)
-  if not @game.play(current) {
-    @notice = :wasted(current)
-    return
-  }
-
-  clear_asides()
+  if not @session.send(current) { return }
   run_tide()
   sound.ring_tide(larvae)
   if @status == :restored { celebrate() }
@@ -97,24 +82,8 @@ action run_tide() {
   await sleep(1200ms)
 }
 
-pub fn ask_for_hint() {
-  hint = hint_for(@game) else return
-  @notice = :hint(hint)
-  if hint is :send(current) { @aim = current }
-}
+pub fn ask_for_hint() { @session.ask_for_hint() }
 
-pub fn undo() {
-  @game.undo()
-  clear_asides()
-}
+pub fn undo() { @session.undo() }
 
-pub fn restart() {
-  @game.restart()
-  clear_asides()
-}
-
-// A notice or a preview is about the reef as it was, so it goes when the reef changes.
-fn clear_asides() {
-  @notice = none
-  @aim = none
-}
+pub fn restart() { @session.restart() }

@@ -2,6 +2,7 @@
 import router
 import ../play
 import ../rules/puzzle { depth_of }
+import ../rules/session { Notice }
 
 pub view Advice() {
   <p class="advice" role="status">{advice() else ""}</p>
@@ -13,7 +14,7 @@ fn advice() -> Text? {
   if play.status == :playing { missed_mark() } else { none }
 }
 
-fn wording_of(notice: play.Notice) -> Text {
+fn wording_of(notice: Notice) -> Text {
   match notice {
     :wasted(current) => "No bare rock is in range going {current.name}, so no tide was spent."
     :hint(:send(current)) => "Try sending the current {current.name}."

@@ -1,0 +1,89 @@
+// A game, with the advice and the preview that go with it. They're kept in one value so that no
+// handler can change the reef and leave them behind.
+import ./game { Game }
+import ./grid { Current }
+import ./hint { Hint, hint_for }
+import ./larvae { Larva, foretells, larvae_of }
+import ./puzzle { Puzzle }
+
+// What the page has to say about the player's last request.
+pub type Notice = wasted(Current) | hint(Hint)
+
+pub type Session {
+  pub readonly game: Game,
+  pub readonly notice: Notice? = none,
+
+  // The current that the player is thinking of sending.
+  pub aim: Current? = none,
+}
+  // Whatever the page is saying is true of the reef as it stands.
+  claim match @notice {
+    some(:wasted(current)) => @game.reef().after(current) == @game.reef()
+    some(:hint(hint)) => hint.is_true_of(@game)
+    none => true
+  }
+
+spec fn Session.is_clear(self) -> Bool { @notice is none and @aim is none }
+
+pub fn Session.new(puzzle: Puzzle) -> Session {
+  claim result.game.puzzle == puzzle and result.game.moves.is_empty() and result.is_clear()
+
+  Session { game: Game(puzzle) }
+}
+
+pub fn Session.forecast(self) -> List<Larva> {
+  claim if @aim is some(current) and @game.status() == :playing {
+    foretells(result, @game.reef(), current)
+  } else {
+    result.is_empty()
+  }
+
+  match @aim {
+    some(current) if @game.status() == :playing => larvae_of(@game.reef(), current)
+    else => []
+  }
+}
+
+// Returns false if the game refuses the current.
+pub fn Session.send(edit self, current: Current) -> Bool {
+  claim result == old @game.accepts(current) and @game.puzzle == old @game.puzzle
+  claim if result {
+    @game.moves == old @game.moves + [current] and @is_clear()
+  } else {
+    @game == old @game
+  }
+
+  if @game.status() != :playing { return false }
+  if not @game.play(current) {
+    @notice = :wasted(current)
+    return false
+  }
+
+  self = Session { game: @game }
+  true
+}
+
+pub fn Session.ask_for_hint(edit self) {
+  claim @game == old @game
+  claim @game.status() == :restored or @notice is some(:hint(_))
+
+  hint = hint_for(@game) else return
+  @notice = :hint(hint)
+  if hint is :send(current) { @aim = current }
+}
+
+pub fn Session.undo(edit self) {
+  claim @game.moves == (old @game.moves)[..max(0, old @game.moves.size - 1)]
+  claim @game.puzzle == old @game.puzzle and @is_clear()
+
+  @game.undo()
+  self = Session { game: @game }
+}
+
+pub fn Session.restart(edit self) {
+  claim @game.moves.is_empty()
+  claim @game.puzzle == old @game.puzzle and @is_clear()
+
+  @game.restart()
+  self = Session { game: @game }
+}
