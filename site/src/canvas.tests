@@ -118,7 +118,9 @@ test "pointing at a current puts a bud on each rock that it would settle" {
 
 test "a preview later in the game is of the reef as it stands" {
   // The third tide settles all of these but the last, as after_three_tides shows.
-  rocks = [(3.0, 0.0), (5.0, 1.0), (1.0, 2.0), (2.0, 3.0), (3.0, 3.0), (1.0, 5.0), (3.0, 5.0), (4.0, 3.0)]
+  rocks = [
+    (3.0, 0.0), (5.0, 1.0), (1.0, 2.0), (2.0, 3.0), (3.0, 3.0), (1.0, 5.0), (3.0, 5.0), (4.0, 3.0),
+  ]
   tab = open_turtle()
   send(tab, "left right")
   tab.hover("Current up")

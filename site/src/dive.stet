@@ -21,6 +21,8 @@ pub fn Dive.id(self) -> Text {
 }
 
 pub fn Dive.parse(id: Str) -> Dive? {
+  claim never panics
+
   if Date.parse(id) is some(date) { return :daily(date) }
   if id.strip_prefix("wild-") is some(digits) {
     return :wild(try WildNumber.of(try digits.parse_digits(10)))
@@ -29,6 +31,9 @@ pub fn Dive.parse(id: Str) -> Dive? {
   number = try id.parse_digits(10)
   :charted(try ChartIndex.of(number - 1))
 }
+
+// So no two reefs share an address, or a line of the logbook.
+pub proof fn ids_read_back(dive: Dive) { claim Dive.parse(dive.id()) == some(dive) }
 
 pub fn Dive.chart(self) -> Chart {
   match self {
@@ -61,8 +66,19 @@ pub fn Dive.next(self) -> Dive? {
   :charted(try ChartIndex.of(index + 1))
 }
 
+spec fn is_logged(logbook: Logbook, index: ChartIndex) -> Bool {
+  logbook.best_for(Dive.charted(index).id()) is not none
+}
+
 // Where a player who comes back picks up. It's none once they've restored every charted reef.
 pub fn first_unrestored(logbook: Logbook) -> Dive? {
+  claim match result {
+    some(:charted(gap)) => not is_logged(logbook, gap)
+      and every index in 0..gap { is_logged(logbook, index) }
+    some(_) => false
+    none => every index in 0..atlas.charts.size { is_logged(logbook, index) }
+  }
+
   for index in 0..atlas.charts.size {
     if logbook.best_for(Dive.charted(index).id()) is none { return :charted(index) }
   }

@@ -39,6 +39,8 @@ pub fn hint_for(game: Game) -> Hint? {
   claim if result is some(:undo(_)) { is_hopeless(game.reef(), marks, game.tides_left()) }
   claim if result is some(hint) { hint.is_true_of(game) }
   claim (result is none) == (game.status() == :restored)
+  claim terminates
+  claim never panics except ["deep recursion"]
 
   if way_after(game, game.moves.size) is some(way) {
     current = try way.first()

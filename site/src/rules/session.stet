@@ -38,6 +38,9 @@ pub fn Session.forecast(self) -> List<Larva> {
     result.is_empty()
   }
 
+  claim terminates
+  claim never panics except ["deep recursion"]
+
   match @aim {
     some(current) if @game.status() == :playing => larvae_of(@game.reef(), current)
     else => []
@@ -52,6 +55,9 @@ pub fn Session.send(edit self, current: Current) -> Bool {
   } else {
     @game == old @game
   }
+
+  claim terminates
+  claim never panics except ["deep recursion"]
 
   if @game.status() != :playing { return false }
   if not @game.play(current) {
