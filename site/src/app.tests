@@ -8,6 +8,7 @@ test "the goals and the tides follow the game to its end" {
   expect tab.texts(css(".goal")) == ["Brain coral range 1 to 4 m", "Staghorn range 2 to 2 m"]
   expect tab.texts(css(".cover strong")) == ["2 of 12"]
   expect tides_left(tab) == "4 tides left"
+  expect tab.count(css(".tides li")) == 4 and tab.count(css(".tides .spare")) == 1
 
   send(tab, "down left")
   expect tab.texts(css(".goal .sr-only")) == ["reached", "reached"]

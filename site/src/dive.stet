@@ -62,6 +62,12 @@ pub fn Dive.caption(self) -> Text {
 
 // This is none when there's no charted reef to go on to.
 pub fn Dive.next(self) -> Dive? {
+  claim if self is :charted(here) and here + 1 < atlas.charts.size {
+    result is some(:charted(there)) and there == here + 1
+  } else {
+    result is none
+  }
+
   :charted(index) = self else return none
   :charted(try ChartIndex.of(index + 1))
 }

@@ -10,6 +10,8 @@ test "the arrow keys send currents, Z undoes and R restarts" {
   expect moves(tab) == "right down left"
   tab.press("z")
   expect moves(tab) == "right down"
+  tab.press("ctrl+z")
+  expect moves(tab) == "right"
   tab.press("r")
   expect moves(tab) == ""
 }
@@ -17,8 +19,11 @@ test "the arrow keys send currents, Z undoes and R restarts" {
 test "Shift with an arrow previews a current, until Shift is let go" {
   tab = open_page("/")
   tab.key_down("shift")
-  tab.press("down")
-  expect tab.is_visible(css(".down.aimed")) and moves(tab) == ""
+  for key in ["left", "up", "right", "down"] {
+    tab.press(key)
+    expect tab.is_visible(css(".{key}.aimed")) and moves(tab) == ""
+  }
+
   tab.key_up("shift")
   expect tab.count(css(".aimed")) == 0
 }
@@ -41,6 +46,16 @@ test "a drag that goes back to where it began sends nothing" {
   tab.point_at(css(".board"), 305.0, 300.0)
   tab.pointer_up()
   expect moves(tab) == "" and tab.count(css(".aimed")) == 0
+}
+
+test "a drag with Control held, which opens a menu on a Mac, sends nothing" {
+  tab = open_page("/")
+  tab.key_down("ctrl")
+  tab.point_at(css(".board"), 300.0, 300.0)
+  tab.pointer_down()
+  tab.point_at(css(".board"), 220.0, 310.0)
+  tab.pointer_up()
+  expect moves(tab) == ""
 }
 
 test "an interrupted swipe sends nothing, and the next one works" {

@@ -85,6 +85,7 @@ test "the list of reefs opens any of them" {
   tab = open_page("/")
   tab.click("Reefs")
   expect tab.texts(css(".tally")) == ["0 of 24 restored · 0 pearls"]
+  expect tab.texts(css("[aria-current]")) == ["First Light"]
   tab.click("The Whale")
   expect reef_name(tab) == "The Whale" and tab.count(css("dialog")) == 0
   expect tab.texts(css(".caption")) == ["The Deep · 23 of 24"]

@@ -20,6 +20,15 @@ test "a win is saved under its reef's id, in the order that it was played" {
   expect tab.stored(:local, "logbook") == some(`{"best":{"4":["left","up","down","down"]}}`)
 }
 
+test "another day's reef is saved under its own date, and doesn't count as today's" {
+  tab = open_page("/?reef=2028-02-29")
+  send(tab, "up down right left down right")
+  expect tab.stored(:local, "logbook")
+    == some(`{"best":{"2028-02-29":["up","down","right","left","down","right"]}}`)
+  tab.click("Reefs")
+  expect tab.texts(css(".overview a")) == ["Today's reef"]
+}
+
 test "a wild reef isn't logged" {
   saved = `{"best":{"1":["down","left","right"]}}`
   tab = open_with_logbook("/?reef=wild-0", saved)

@@ -40,7 +40,12 @@ fn frequency_of(note: Int) -> F64 {
 expect frequency_of(4).is_near(440.0, 0.1) and frequency_of(9).is_near(880.0, 0.1)
 
 fn ring(note: Int, delay: F64, loudness: F64) {
-  if @is_muted { return }
+  claim if old @is_muted { play_tone never called }
+
+  if not @is_muted { play_tone(note, delay, loudness) }
+}
+
+fn play_tone(note: Int, delay: F64, loudness: F64) {
   if @audio is none and window.supports("AudioContext") { @audio = AudioContext() }
   context = @audio else return
   start = context.current_time + delay

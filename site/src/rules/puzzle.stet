@@ -21,6 +21,10 @@ pub fn Mark.progress(self, reef: Reef) -> Progress {
     every column: Int { reef.at(Spot { column, row: @row }) != :bare }
   }
 
+  claim if result == :open {
+    any column: Int { reef.at(Spot { column, row: @row }) == :bare }
+  }
+
   if reef.has_in_row(:coral(@kind), @row) { return :reached }
   if reef.has_in_row(:bare, @row) { :open } else { :missed }
 }
