@@ -37,30 +37,63 @@ Where the brief is silent:
 - A current that would settle nothing is refused, and costs no tide.
 - Undo and hints are free, and every reef is open from the start.
 - A reload starts the reef over. Wild reefs aren't logged, and the daily one goes by your own date.
+- An address that names no reef opens your first unrestored one, or else today's. It's then
+  rewritten to name that reef, so that Back and a reload return to it.
+- An address that names a reef gives the same one for good.
+- The logbook keeps your shortest way for each reef, and the latest one if there's a tie.
+- A hint or a preview goes as soon as the reef changes.
 
 ## What's proved
 
-- Rules 1 to 5, for every reef and current. rules/laws.stet words them as the brief does. The
-  ranges themselves, and which way each current runs, are only tested.
-- Rule 6: a puzzle can't exist without a sequence of currents that restores it. That holds because
-  it's checked whenever a puzzle is made, which for the charted reefs is at build time.
-- A reef counts as restored just when no rock is bare and each kind has a coral at its marked
-  depth. A game never takes more tides than its limit.
-- When a hint names a current, the reef can still be restored in time after it. When it says that
-  the reef can't be restored from here, no sequence of currents would do it in time.
-- A larva that the preview expects to settle does settle, on that rock and in that color.
-- Logging a game never loses a reef or lengthens its best way, and a lost game isn't logged.
+- **Tides.** Rules 1 to 5 hold for every reef and current. rules/laws.stet words them as the brief
+  does. The ranges themselves, and which way each current runs, are only tested.
+- **Games.** A reef counts as restored just when no rock is bare and each kind has a coral at its
+  marked depth. A mark counts as missed just when its row has neither that kind nor a bare rock. A
+  game takes at most one more tide than the puzzle's solution. Undo takes back the last tide, and
+  Restart takes back all.
+- **Solutions.** A game accepts each current of its puzzle's solution, and they end in a pearl. That
+  rests on the check of rule 6, below.
+- **Hints.** There's one for any reef that isn't restored yet. A current that it names is one that
+  the game accepts, and begins a shortest way to finish in time. When it says that the reef can't be
+  restored from here, no sequence of currents would do it in time, and it names the fewest tides to
+  undo for one that would.
+- **Advice.** A hint, or a notice that a current settles nothing, is true of the reef as it stands
+  for as long as it's kept. A tide, Undo and Restart each clear it and the preview, and a new game
+  has neither. That a new address starts a new game is only tested, and so is the wording.
+- **Previews.** The larvae that a preview expects to settle are just the corals that the tide would
+  add to the reef as it stands, by rock and by color. Drawing them is only tested, and so are the
+  larvae that don't settle.
+- **The logbook.** A win is logged just as it was played, unless there's a shorter one, so a newly
+  logged way restores its game's reef in time. No other reef's way changes, and a lost game isn't
+  logged. That the page logs a game under the right reef, and leaves out wild ones, is only tested.
+  Ways that are read back from the browser are trusted, and aren't checked against their reefs.
+- **Addresses.** A reef's id reads back as that reef, so no two share one. The next reef is the
+  next charted one, and the reef to pick up at is the first that isn't logged. That the page goes
+  there is only tested.
+- **Sound.** A chime plays no tone while the sound is off. That rests on Stet's experimental model
+  of a page.
 
-The proofs are about calls that return. They don't rule out a panic.
+The rules that play a current, work out a preview and find a hint always finish, and can't panic
+unless the stack runs out. Reading an id can't panic either. The other proofs are about calls that
+return, and none is about what's drawn.
+
+## What's checked as it runs
+
+- Rule 6. A puzzle is refused unless its own currents restore it, and each of them settles a rock.
+  It's proved that no puzzle gets round that check. The charted reefs are checked at build time.
+- A generated reef is searched as it's made, and dropped if it has a shorter way than its pearl asks
+  for.
 
 ## What's only tested
 
-- That the preview leaves out no new coral, and that a hint says the right number of tides to undo.
-- That no reef has a shorter way than its pearl asks for. Each charted reef is searched in a test,
-  and each generated one as it's made.
-- That the generator always finds a puzzle, which is tried on 50 seeds.
+- That no reef has a shorter way than its pearl asks for, on each charted reef and 50 generated
+  ones, and that the spare tide costs the pearl.
+- That the generator always finds a puzzle, which is tried on those 50 seeds.
+- That an address keeps its reef, and that wild and daily reefs differ from each other. dive.tests
+  pins the 24 charted reefs, 35 wild ones and 9 daily ones. One wild and one daily reef are also
+  played in the browser. They depend on Stet's `random`, so an upgrade could change them too.
 - The page: its figures and messages, the colors on the canvas, keys, swipes and interrupted
-  gestures, saving, and small windows.
+  gestures, Back and reloads, what's saved, and small windows.
 
 The look of the animation and the sound of the chimes aren't tested, apart from the notes' pitch.
 
@@ -68,7 +101,7 @@ The look of the animation and the sound of the chimes aren't tested, apart from 
 
 | In site/src | What it has |
 |-|-|
-| rules/ | Tides, puzzles, games, the solver, the generator and the logbook, with no vars or views |
+| rules/ | Tides, puzzles, games, hints, previews, the generator and the logbook, with no vars or views |
 | atlas/ | The charted reefs, as sketches |
 | picture/ | The drawings, and motion.stet, which trails the game so that it can be animated |
 | views/ | The canvas, the panel and the dialogs |
