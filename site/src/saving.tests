@@ -59,3 +59,23 @@ test "a reef can be restored when there's no room to save it" {
   send(tab, "down left right")
   expect tab.is_visible("Reef restored") and tab.stored(:local, "logbook") is none
 }
+
+test "a saved way that doesn't restore its reef counts for nothing, and a real win replaces it" {
+  tab = open_with_logbook("/", `{"best":{"1":["down"],"2027-03-01":[]}}`)
+  expect reef_name(tab) == "First Light"
+  tab.click("Reefs")
+  expect tab.texts(css(".tally")) == ["0 of 24 restored · 0 pearls"]
+  expect tab.texts(css(".overview a")) == ["Today's reef"]
+  tab.click("Close")
+
+  send(tab, "down left right")
+  expect tab.stored(:local, "logbook")
+    == some(`{"best":{"1":["down","left","right"],"2027-03-01":[]}}`)
+}
+
+test "a saved way that takes too many tides counts for nothing" {
+  extra_tides = `,"up"`.repeat(each(2, 50_000))
+  tab = open_with_logbook("/", `{"best":{"1":["down","left","right"` + extra_tides + `]}}`)
+  tab.click("Reefs")
+  expect tab.texts(css(".tally")) == ["0 of 24 restored · 0 pearls"]
+}
