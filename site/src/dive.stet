@@ -73,7 +73,8 @@ pub fn Dive.next(self) -> Dive? {
 }
 
 spec fn is_logged(logbook: Logbook, index: ChartIndex) -> Bool {
-  logbook.best_for(Dive.charted(index).id()) is not none
+  logbook.best_for(Dive.charted(index).id()) is some(way)
+    and atlas.charts[index].puzzle.is_won_by(way)
 }
 
 // Where a player who comes back picks up. It's none once they've restored every charted reef.

@@ -31,6 +31,9 @@ pub fn Logbook.record(edit self, id: Str, game: Game) {
       and way.size <= game.puzzle.tide_limit()
   }
 
+  // A win is never thrown away for something that isn't one, whatever was saved before.
+  claim if game.status() == :restored { @best.get(id) is some(way) and game.puzzle.is_won_by(way) }
+
   // Playing again never loses a reef or makes a record worse.
   claim every reef, moves in old @best { @best.get(reef) is some(kept) and kept.size <= moves.size }
   claim if game.status() == :restored {

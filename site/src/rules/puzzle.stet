@@ -75,5 +75,9 @@ pub fn Puzzle.tide_limit(self) -> Int {
   @par() + spare_tides
 }
 
+pub spec fn Puzzle.is_won_by(self, way: [Current]) -> Bool {
+  way.size <= @tide_limit() and is_restored(@start.after_all(way), @marks)
+}
+
 // A pearl is for restoring the reef without the spare tide.
 pub fn Puzzle.earns_pearl(self, moves: [Current]) -> Bool { moves.size <= @par() }
