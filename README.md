@@ -66,7 +66,8 @@ Where the brief is silent:
 - **The logbook.** A win is logged just as it was played, unless there's a shorter one, so a newly
   logged way restores its game's reef in time. No other reef's way changes, and a lost game isn't
   logged. That the page logs a game under the right reef, and leaves out wild ones, is only tested.
-  Ways that are read back from the browser are trusted, and aren't checked against their reefs.
+  A way that's read back from the browser counts just if it restores its reef in time. Any other
+  gives way to a real win.
 - **Addresses.** A reef's id reads back as that reef, so no two share one. The next reef is the
   next charted one, and the reef to pick up at is the first that isn't logged. That the page goes
   there is only tested.

@@ -2,6 +2,7 @@
 import time { Date }
 import ./atlas/atlas
 import ./atlas/chart { Chart }
+import ./rules/grid { Current }
 import ./rules/logbook { Logbook }
 import ./rules/wild
 
@@ -72,9 +73,12 @@ pub fn Dive.next(self) -> Dive? {
   :charted(try ChartIndex.of(index + 1))
 }
 
+pub fn logged_way(logbook: Logbook, index: ChartIndex) -> List<Current>? {
+  logbook.best_for(Dive.charted(index).id(), atlas.charts[index].puzzle)
+}
+
 spec fn is_logged(logbook: Logbook, index: ChartIndex) -> Bool {
-  logbook.best_for(Dive.charted(index).id()) is some(way)
-    and atlas.charts[index].puzzle.is_won_by(way)
+  logged_way(logbook, index) is some(way) and atlas.charts[index].puzzle.is_won_by(way)
 }
 
 // Where a player who comes back picks up. It's none once they've restored every charted reef.
@@ -87,7 +91,7 @@ pub fn first_unrestored(logbook: Logbook) -> Dive? {
   }
 
   for index in 0..atlas.charts.size {
-    if logbook.best_for(Dive.charted(index).id()) is none { return :charted(index) }
+    if logged_way(logbook, index) is none { return :charted(index) }
   }
 
   none

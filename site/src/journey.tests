@@ -1,5 +1,5 @@
 // Going from reef to reef, each way that a game can end, and what's remembered.
-import test_tabs { BrowserTab, css, open_blank_tab }
+import test_tabs { BrowserTab, css, open_blank_tab, wait }
 import ./helpers { advice, moves, open_page, reef_name, send }
 
 with test_tabs
@@ -141,6 +141,18 @@ test "today's reef goes by the player's own date, and is remembered" {
   tab.click("Reefs")
   expect tab.is_visible("Today's reef, restored")
   expect tab.texts(css(".tally")) == ["0 of 24 restored · 0 pearls"]
+}
+
+test "today's reef changes in a tab that's left open overnight" {
+  tab = open_page("/")
+  tab.click("Reefs")
+  tab.click("Close")
+  tab.hide()
+  wait(24h)
+  tab.show()
+  tab.click("Reefs")
+  tab.click("Today's reef")
+  expect reef_name(tab) == "March 2, 2027"
 }
 
 test "a wild reef is the same after a reload, and leads to another" {

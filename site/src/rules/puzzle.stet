@@ -75,7 +75,7 @@ pub fn Puzzle.tide_limit(self) -> Int {
   @par() + spare_tides
 }
 
-pub spec fn Puzzle.is_won_by(self, way: [Current]) -> Bool {
+pub fn Puzzle.is_won_by(self, way: [Current]) -> Bool {
   way.size <= @tide_limit() and is_restored(@start.after_all(way), @marks)
 }
 

@@ -1,7 +1,7 @@
 // Every reef at a glance. One that's restored is shown in the colors that the player gave it.
 import icons { Icon }
 import ../atlas/atlas
-import ../dive { ChartIndex, Dive }
+import ../dive { ChartIndex, Dive, logged_way }
 import ../play
 import ../rules/reef { Reef }
 import ./outcome { Pearl }
@@ -24,9 +24,19 @@ pub view AtlasDialog(on.close) {
   </Sheet>
 }
 
+// Generating a reef takes a noticeable moment, so these outlast the dialog, and `today` is only
+// assigned when the date has changed.
+var today = play.todays_dive()
+live todays_puzzle = @today.chart().puzzle
+
 view OpenOcean(on.choose) {
-  var today = play.todays_dive()
-  live is_done = play.logbook.best_for(@today.id()) is not none
+  live is_done = play.logbook.mentions(@today.id())
+    and play.logbook.best_for(@today.id(), @todays_puzzle) is not none
+
+  task read_the_date {
+    now = play.todays_dive()
+    if now != @today { @today = now }
+  }
 
   <a class="button" href={play.address_of(@today)} on.click={on.choose()}>
     <Icon name={if @is_done { icons.circle_check } else { icons.sun }}/>
@@ -45,7 +55,7 @@ view OpenOcean(on.choose) {
 type Standing = bleached | restored | pearl
 
 fn standing_of(index: ChartIndex) -> Standing {
-  moves = play.logbook.best_for(Dive.charted(index).id()) else return :bleached
+  moves = logged_way(play.logbook, index) else return :bleached
   if atlas.charts[index].puzzle.earns_pearl(moves) { :pearl } else { :restored }
 }
 
@@ -67,7 +77,7 @@ view ReefLink(index: ChartIndex, on.choose) {
     aria-current={if @dive == play.dive { "page" }}
     on.click={on.choose()}
   >
-    <Thumbnail reef={@chart.puzzle.start.after_all(play.logbook.best_for(@dive.id()) else [])}/>
+    <Thumbnail reef={@chart.puzzle.start.after_all(logged_way(play.logbook, index) else [])}/>
     <span>{@chart.name}</span>
     match @standing {
       :bleached => {}
