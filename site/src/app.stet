@@ -1,11 +1,14 @@
 import ./keys
 import ./play
+import ./speaker { BrowserSpeaker, Speaker }
 import ./views/board { Board }
 import ./views/controls { Currents, Tides, Tools }
 import ./views/goals { Goals }
 import ./views/masthead { Masthead }
 import ./views/ocean { Ocean }
 import ./views/outcome { Advice, Outcome }
+
+with Speaker = BrowserSpeaker {}
 
 view Page() {
   <main class="stage dark" on.keydown={keys.press(event)} on.keyup={keys.release(event)}>

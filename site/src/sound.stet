@@ -1,19 +1,16 @@
 // Soft chimes, made as they're needed. Each kind has its own notes from one pentatonic scale, so
 // that any tide sounds well.
-import browser
 import storage
 import ./picture/motion { travel_time }
 import ./rules/larvae { Larva }
 import ./rules/reef { Kind }
+import ./speaker { Speaker }
 
 const scale = [0, 2, 4, 7, 9]
 const middle_c = 261.63
 
 live saved = storage.slot("is_muted", false)
 pub live is_muted = @saved.value
-
-// A browser allows sound only after a click or a key press, so this is made for the first note.
-var audio: AudioContext? = none
 
 pub fn toggle() { @saved.set(not @is_muted) }
 
@@ -40,22 +37,7 @@ fn frequency_of(note: Int) -> F64 {
 expect frequency_of(4).is_near(440.0, 0.1) and frequency_of(9).is_near(880.0, 0.1)
 
 fn ring(note: Int, delay: F64, loudness: F64) {
-  claim if old @is_muted { play_tone never called }
+  claim if old @is_muted { Speaker.play never called }
 
-  if not @is_muted { play_tone(note, delay, loudness) }
-}
-
-fn play_tone(note: Int, delay: F64, loudness: F64) {
-  if @audio is none and window.supports("AudioContext") { @audio = AudioContext() }
-  context = @audio else return
-  start = context.current_time + delay
-  tone = OscillatorNode(context, frequency: frequency_of(note), type: :sine)
-  volume = GainNode(context, gain: 0.0)
-  volume.gain.set_value_at_time(0.0, start)
-  volume.gain.linear_ramp_to_value_at_time(loudness, start + 0.015)
-  volume.gain.exponential_ramp_to_value_at_time(0.0005, start + 1.3)
-  tone.connect(volume)
-  volume.connect(context.destination)
-  tone.start(start)
-  tone.stop(start + 1.3)
+  if not @is_muted { Speaker.play(frequency_of(note), delay, loudness) }
 }
