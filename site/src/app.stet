@@ -1,5 +1,6 @@
 import ./keys
 import ./play
+import ./sound
 import ./speaker { BrowserSpeaker, Speaker }
 import ./views/board { Board }
 import ./views/controls { Currents, Tides, Tools }
@@ -9,6 +10,9 @@ import ./views/ocean { Ocean }
 import ./views/outcome { Advice, Outcome }
 
 with Speaker = BrowserSpeaker {}
+
+// Every tone goes through the one function that knows whether the sound is off.
+claim never uses Speaker.play except [sound.ring]
 
 view Page() {
   <main class="stage dark" on.keydown={keys.press(event)} on.keyup={keys.release(event)}>

@@ -26,3 +26,24 @@ test "turning the sound off cuts a win's chimes short" {
   tab.click("Turn sound off")
   expect Speaker.ringing == 0
 }
+
+type Step = tide | toggle | toggle_in_another_tab
+
+test "nothing rings while the sound is off, and each tide does while it's on" {
+  set_time_limit(120s)
+  tab = open_page("/")
+  tab.press("down")
+  var is_off = false
+  for step in [each(Step.all), each(Step.all), :tide] {
+    before = Speaker.ringing
+    if step != :tide { is_off = not is_off }
+    match step {
+      :tide => for key in ["z", "down"] { tab.press(key) }
+      :toggle => tab.click(if is_off { "Turn sound off" } else { "Turn sound on" })
+      :toggle_in_another_tab => tab.store(:local, "is_muted", "{is_off}")
+    }
+
+    added = if step == :tide { 2 } else { 0 }
+    expect Speaker.ringing == if is_off { 0 } else { before + added }
+  }
+}
