@@ -71,8 +71,8 @@ Where the brief is silent:
 - **Addresses.** A reef's id reads back as that reef, so no two share one. The next reef is the
   next charted one, and the reef to pick up at is the first that isn't logged. That the page goes
   there is only tested.
-- **Sound.** A chime plays no tone while the sound is off. That rests on Stet's experimental model
-  of a page.
+- **Sound.** The page asks the speaker for no tone while the sound is off. That rests on Stet's
+  experimental model of a page. That turning it off hushes the chimes under way is only tested.
 
 The rules that play a current, work out a preview and find a hint always finish, and can't panic
 unless the stack runs out. Reading an id can't panic either. The other proofs are about calls that
@@ -96,7 +96,8 @@ return, and none is about what's drawn.
 - The page: its figures and messages, the colors on the canvas, keys, swipes and interrupted
   gestures, Back and reloads, what's saved, and small windows.
 
-The look of the animation and the sound of the chimes aren't tested, apart from the notes' pitch.
+The look of the animation isn't tested. The chimes are tested on a fake speaker, so no test hears
+what speaker.stet really plays.
 
 ## The code
 

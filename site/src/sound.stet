@@ -14,6 +14,13 @@ pub live is_muted = @saved.value
 
 pub fn toggle() { @saved.set(not @is_muted) }
 
+// Chimes are scheduled seconds ahead, and another tab can turn the sound off too.
+task hush_when_muted {
+  run while @is_muted
+
+  Speaker.hush()
+}
+
 // Each larva that settles rings as it lands, a little after the one before.
 pub fn ring_tide(larvae: [Larva]) {
   landings = larvae.filter(larva => larva.fate == :settles)
