@@ -64,6 +64,13 @@ test "everything fits the window, with the controls clear of the board" {
   }
 }
 
+test "the right arrow is on the screen of a small phone that's on its side" {
+  tab = open_page("/?reef=24")
+  tab.resize(568, 320)
+  arrow = tab.bounding_box("Current right")
+  expect arrow.x + arrow.width <= 568.0
+}
+
 test "nothing that's clicked or pressed at random breaks the page" {
   set_time_limit(120s)
   open_page("/?reef=3").run_random_steps(60)
