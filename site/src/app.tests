@@ -71,6 +71,28 @@ test "the right arrow is on the screen of a small phone that's on its side" {
   expect arrow.x + arrow.width <= 568.0
 }
 
+test "nothing spills out sideways, on either side of each width where the layout changes" {
+  set_time_limit(120s)
+  tab = open_page("/?reef=24")
+  tab.click(each("Reefs", "How to play", "Hint"))
+  var spills = List<Text>()
+  for width in [320, 560, 561, 640, 720, 721, 900, 901] {
+    for height in [320, 621, 701, 1000] {
+      tab.resize(width, height)
+
+      // The panel only has a box of its own when it's beside the board.
+      is_beside = tab.bounding_box(css(".helm")).x > 0.0
+      for box in ["html", "dialog", if is_beside { ".panel" } else { ".helm" }] {
+        if tab.count(css(box)) > 0 and tab.overflows_horizontally(css(box)) {
+          spills.push("{box} at {width} by {height}")
+        }
+      }
+    }
+  }
+
+  expect spills == []
+}
+
 test "nothing that's clicked or pressed at random breaks the page" {
   set_time_limit(120s)
   open_page("/?reef=3").run_random_steps(60)
