@@ -28,7 +28,7 @@
 .cover progress::-webkit-progress-bar { background: none }
 .cover strong { justify-content: end; min-width: 3.6rem; font-variant-numeric: tabular-nums }
 
-.helm { display: grid; gap: 0.6rem }
+.helm { display: grid; grid-template-columns: minmax(0, 1fr); gap: 0.6rem }
 
 .tides { display: flex; align-items: center; justify-content: space-between; gap: 0.5rem }
 .tides p { margin: 0; font-size: 0.9rem; font-weight: 600; white-space: nowrap }
@@ -64,6 +64,7 @@
 
 .currents button {
   height: 100%;
+  padding-inline: 0;
   border: 1px solid rgb(160 240 245 / 0.45);
   background: linear-gradient(#1b8797, #10607c);
   color: white;
