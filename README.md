@@ -92,7 +92,7 @@ return, and none is about what's drawn.
 - That the generator always finds a puzzle, which is tried on those 50 seeds.
 - That an address keeps its reef, and that wild and daily reefs differ from each other. dive.tests
   pins the 24 charted reefs, 35 wild ones and 9 daily ones. One wild and one daily reef are also
-  played in the browser. They depend on Stet's `random`, so an upgrade could change them too.
+  played in the browser. They use only the calls of `random` that Stet promises to keep the same.
 - The page: its figures and messages, the colors on the canvas, keys, swipes and interrupted
   gestures, Back and reloads, what's saved, and small windows.
 

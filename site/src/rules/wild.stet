@@ -18,7 +18,8 @@ const drafts_to_compare = 12
 // A decoy is a way to cover the reef in time that misses a mark.
 data Draft { puzzle: Puzzle, decoy_percent: Int }
 
-// The same seed always gives the same puzzle.
+// The same seed always gives the same puzzle. So draw only with `below`, `float` and `sample`,
+// which Stet keeps the same from one release to the next.
 pub fn generate(recipe: Recipe, seed: Int) -> Puzzle {
   var rng = random.new(seed), drafts = List<Draft>()
   while drafts.size < drafts_to_compare {
@@ -59,7 +60,7 @@ fn attempt(recipe: Recipe, edit rng: Rng) -> Draft? {
 fn scatter_reef(recipe: Recipe, kinds: [Kind], edit rng: Rng) -> Reef? {
   var reef = Reef {
     rows: List.filled_by(recipe.rows, _ => {
-      List.filled_by(recipe.columns, _ => if rng.chance(rockiness) {
+      List.filled_by(recipe.columns, _ => if rng.float() < rockiness {
         Cell.bare
       } else {
         Cell.water
@@ -68,7 +69,9 @@ fn scatter_reef(recipe: Recipe, kinds: [Kind], edit rng: Rng) -> Reef? {
   }
 
   for kind in kinds {
-    spot = try rng.choice(reef.rocks().filter(rock => reef.at(rock) == :bare))
+    free = reef.rocks().filter(rock => reef.at(rock) == :bare)
+    if free.is_empty() { return none }
+    spot = free[rng.below(free.size)]
     reef.rows[spot.row][spot.column] = :coral(kind)
   }
 
