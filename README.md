@@ -49,14 +49,15 @@ Where the brief is silent:
   does. The ranges themselves, and which way each current runs, are only tested.
 - **Games.** A reef counts as restored just when no rock is bare and each kind has a coral at its
   marked depth. A mark counts as missed just when its row has neither that kind nor a bare rock. A
-  game takes at most one more tide than the puzzle's solution. Undo takes back the last tide, and
-  Restart takes back all.
+  game starts on its puzzle's reef, and each move is one tide on the reef as it stood. It takes at
+  most one more tide than the puzzle's solution, and using that one costs the pearl. Undo takes back
+  the last tide, and Restart takes back all. That every kind on a reef has a mark is only tested.
 - **Solutions.** A game accepts each current of its puzzle's solution, and they end in a pearl. That
   rests on the check of rule 6, below.
 - **Hints.** There's one for any reef that isn't restored yet. A current that it names is one that
   the game accepts, and begins a shortest way to finish in time. When it says that the reef can't be
   restored from here, no sequence of currents would do it in time, and it names the fewest tides to
-  undo for one that would.
+  undo for one that would. Asking for a hint previews the current that it names.
 - **Advice.** A hint, or a notice that a current settles nothing, is true of the reef as it stands
   for as long as it's kept. A tide, Undo and Restart each clear it and the preview, and a new game
   has neither. That a new address starts a new game is only tested, and so is the wording.
@@ -83,13 +84,12 @@ return, and none is about what's drawn.
 - Rule 6. A puzzle is refused unless its own currents restore it, and each of them settles a rock.
   It's proved that no puzzle gets round that check. The charted reefs are checked at build time.
 - A generated reef is searched as it's made, and dropped if it has a shorter way than its pearl asks
-  for.
+  for. It's proved that none gets round that check.
 
 ## What's only tested
 
-- That no reef has a shorter way than its pearl asks for, on each charted reef and 50 generated
-  ones, and that the spare tide costs the pearl.
-- That the generator always finds a puzzle, which is tried on those 50 seeds.
+- That no charted reef has a shorter way than its pearl asks for. The test searches all 24 in full.
+- That the generator always finds a puzzle, which is tried on 50 seeds.
 - That an address keeps its reef, and that wild and daily reefs differ from each other. dive.tests
   pins the 24 charted reefs, 35 wild ones and 9 daily ones. One wild and one daily reef are also
   played in the browser. They use only the calls of `random` that Stet promises to keep the same.

@@ -1,5 +1,6 @@
 // One attempt at a puzzle. Only the currents are kept, and the reef is worked out from them.
 import ./grid { Current, Spot }
+import ./laws { one_tide_for_each_move }
 import ./puzzle { Puzzle, is_restored }
 import ./reef { Reef }
 
@@ -8,7 +9,11 @@ pub type Status = playing | restored | misplaced | out_of_tides
 pub type Game { pub readonly puzzle: Puzzle, pub readonly moves: List<Current> }
   claim @moves.size <= @puzzle.tide_limit()
 
-pub fn Game.new(take puzzle: Puzzle) -> Game { Game { puzzle, moves: [] } }
+pub fn Game.new(take puzzle: Puzzle) -> Game {
+  claim result.reef() == puzzle.start and result.tides_left() == puzzle.solution.size + 1
+
+  Game { puzzle, moves: [] }
+}
 
 pub fn Game.reef(self) -> Reef { @puzzle.start.after_all(@moves) }
 
@@ -42,9 +47,15 @@ pub fn Game.play(edit self, current: Current) -> Bool {
   claim if result { @moves == old @moves + [current] } else { identical(self, old self) }
   claim @puzzle == old @puzzle
 
+  // A move is one tide on the reef as it stood, so the laws of a tide hold for what a player sees.
+  claim if result { @reef() == (old @reef()).after(current) }
+  claim if result { @tides_left() == old @tides_left() - 1 }
+
   reef = @reef()
   if @status() != :playing or reef.after(current) == reef { return false }
+  spec earlier = @moves
   @moves.push(current)
+  proof one_tide_for_each_move(@puzzle.start, earlier, current)
   true
 }
 

@@ -80,4 +80,8 @@ pub fn Puzzle.is_won_by(self, way: [Current]) -> Bool {
 }
 
 // A pearl is for restoring the reef without the spare tide.
-pub fn Puzzle.earns_pearl(self, moves: [Current]) -> Bool { moves.size <= @par() }
+pub fn Puzzle.earns_pearl(self, moves: [Current]) -> Bool {
+  claim result == (moves.size < @tide_limit())
+
+  moves.size <= @par()
+}

@@ -72,6 +72,7 @@ pub fn Session.send(edit self, current: Current) -> Bool {
 pub fn Session.ask_for_hint(edit self) {
   claim @game == old @game
   claim @game.status() == :restored or @notice is some(:hint(_))
+  claim if @game.status() != :restored and @notice is some(:hint(:send(named))) { @aim == named }
 
   hint = hint_for(@game) else return
   @notice = :hint(hint)

@@ -4,7 +4,7 @@ import random { Rng }
 import ./grid { Current, Spot }
 import ./puzzle { Mark, Puzzle }
 import ./reef { Cell, Kind, Reef }
-import ./solver { shortest_way }
+import ./solver { is_hopeless, shortest_way }
 
 pub data Recipe { columns: Int, rows: Int, kinds: Int, tides: Int }
 
@@ -16,11 +16,18 @@ const fewest_corals_of_a_kind = 4
 const drafts_to_compare = 12
 
 // A decoy is a way to cover the reef in time that misses a mark.
-data Draft { puzzle: Puzzle, decoy_percent: Int }
+type Draft { puzzle: Puzzle, decoy_percent: Int }
+  claim has_no_shortcut(@puzzle)
+
+spec fn has_no_shortcut(puzzle: Puzzle) -> Bool {
+  is_hopeless(puzzle.start, puzzle.marks, puzzle.solution.size - 1)
+}
 
 // The same seed always gives the same puzzle. So draw only with `below`, `float` and `sample`,
 // which Stet keeps the same from one release to the next.
 pub fn generate(recipe: Recipe, seed: Int) -> Puzzle {
+  claim has_no_shortcut(result)
+
   var rng = random.new(seed), drafts = List<Draft>()
   while drafts.size < drafts_to_compare {
     if attempt(recipe, edit rng) is some(draft) { drafts.push(draft) }

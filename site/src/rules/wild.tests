@@ -5,6 +5,7 @@ fn check_puzzle(recipe: Recipe, seed: Int) {
   expect puzzle.par() == recipe.tides and puzzle.start.coral_count() == recipe.kinds
   expect puzzle.start.width() <= recipe.columns and puzzle.start.height() <= recipe.rows
   expect Set.of(puzzle.marks.map(mark => mark.row)).size == recipe.kinds
+  expect Set.of(puzzle.marks.map(mark => mark.kind)).size == recipe.kinds
   expect puzzle.marks.all(mark => mark.progress(puzzle.start) == :open)
   expect shortest_way(puzzle.start, puzzle.marks, puzzle.par() - 1) is none
 
