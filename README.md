@@ -17,6 +17,16 @@ It's written in Stet, whose pages are experimental. It has only been tried in Ch
     stet test           # runs the tests, which need Node 22.15 or later, and Chromium
     stet release        # writes the site to site/dist
 
+## Questions for the owner
+
+- Is a kind at its marked depth once one of its corals lives in that row? That's what's built. The
+  brief's "proper places" could also mean that a kind has to stay out of the other depths.
+- Should a game that's under way outlast a reload or Back? Its moves, at most eight, are lost.
+- Should a logbook with one unreadable entry keep its others? It's treated as empty, with no notice,
+  and the next win moves its text to the browser's key "logbook.unread".
+- Should a hint's preview last as long as its words? It goes when Shift is let go, as after
+  Shift+Tab, or when the pointer leaves an arrow.
+
 ## The rules
 
 From the brief:
