@@ -78,7 +78,8 @@ pub fn logged_way(logbook: Logbook, index: ChartIndex) -> List<Current>? {
 }
 
 spec fn is_logged(logbook: Logbook, index: ChartIndex) -> Bool {
-  logged_way(logbook, index) is some(way) and atlas.charts[index].puzzle.is_won_by(way)
+  puzzle = atlas.charts[index].puzzle
+  logbook.best_for(Dive.charted(index).id(), puzzle) is some(way) and puzzle.is_won_by(way)
 }
 
 // Where a player who comes back picks up. It's none once they've restored every charted reef.

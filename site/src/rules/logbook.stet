@@ -2,7 +2,7 @@
 import json { Json }
 import ./game { Game }
 import ./grid { Current }
-import ./puzzle { Puzzle }
+import ./puzzle { Puzzle, is_restored }
 
 pub type Logbook { best: Map<Text, List<Current>> = Map() }
 pub Logbook is Json
@@ -11,7 +11,9 @@ pub fn Logbook.new() -> Logbook { Logbook {} }
 
 // The browser may hand back anything, so a way is only given out once it's been tried on its reef.
 pub fn Logbook.best_for(self, id: Str, puzzle: Puzzle) -> List<Current>? {
-  claim if @best.get(id) is some(way) and puzzle.is_won_by(way) {
+  claim if @best.get(id) is some(way)
+      and is_restored(puzzle.start.after_all(way), puzzle.marks)
+      and way.size <= puzzle.solution.size + 1 {
     result == some(way)
   } else {
     result is none
