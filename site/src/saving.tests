@@ -14,6 +14,13 @@ fn open_with_logbook(address: Str, saved: Str) -> BrowserTab {
   tab
 }
 
+fn tally(tab: BrowserTab) -> Text {
+  tab.click("Reefs")
+  words = tab.texts(css(".tally")).join("")
+  tab.click("Close")
+  words
+}
+
 test "a win is saved under its reef's id, in the order that it was played" {
   tab = open_page("/?reef=4")
   send(tab, "left up down down")
@@ -78,4 +85,13 @@ test "a saved way that takes too many tides counts for nothing" {
   tab = open_with_logbook("/", `{"best":{"1":["down","left","right"` + extra_tides + `]}}`)
   tab.click("Reefs")
   expect tab.texts(css(".tally")) == ["0 of 24 restored · 0 pearls"]
+}
+
+test "entries that can't be read cost no other reef its win, now or after the next one" {
+  saved = `{"best":{"1":["down","left","right"],"2":["sideways"],"3":["left","down","left"],"4":7}}`
+  tab = open_with_logbook("/", saved)
+  expect reef_name(tab) == "Stepping Stones" and tally(tab) == "2 of 24 restored · 2 pearls"
+  send(tab, "up right right")
+  tab.reload()
+  expect tally(tab) == "3 of 24 restored · 3 pearls"
 }
