@@ -10,7 +10,7 @@ import ./rules/logbook { Logbook }
 import ./rules/session { Session }
 import ./sound
 
-live saved = storage.slot("logbook", Logbook())
+live saved = storage.slot("logbook", Logbook(), from_text: Logbook.read)
 pub live logbook = @saved.value
 
 pub var dive = dive_at_address()

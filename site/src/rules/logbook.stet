@@ -9,6 +9,9 @@ pub Logbook is Json
 
 pub fn Logbook.new() -> Logbook { Logbook {} }
 
+// This is none if the text isn't a logbook at all.
+pub fn Logbook.read(text: Str) -> Logbook? { json.try_decode<Logbook>(text) }
+
 // The browser may hand back anything, so a way is only given out once it's been tried on its reef.
 pub fn Logbook.best_for(self, id: Str, puzzle: Puzzle) -> List<Current>? {
   claim if @best.get(id) is some(way)
