@@ -22,8 +22,6 @@ It's written in Stet, whose pages are experimental. It has only been tried in Ch
 - Is a kind at its marked depth once one of its corals lives in that row? That's what's built. The
   brief's "proper places" could also mean that a kind has to stay out of the other depths.
 - Should a game that's under way outlast a reload or Back? Its moves, at most eight, are lost.
-- Should a logbook with one unreadable entry keep its others? It's treated as empty, with no notice,
-  and the next win moves its text to the browser's key "logbook.unread".
 - Should a hint's preview last as long as its words? It goes when Shift is let go, as after
   Shift+Tab, or when the pointer leaves an arrow.
 
@@ -51,6 +49,9 @@ Where the brief is silent:
   rewritten to name that reef, so that Back and a reload return to it.
 - An address that names a reef gives the same one for good.
 - The logbook keeps your shortest way for each reef, and the latest one if there's a tie.
+- A logbook entry that can't be read counts for nothing, and never costs another reef its win. Text
+  that isn't a logbook at all is treated as an empty one, with no notice, and the next win moves it
+  to the browser's key "logbook.unread".
 - A hint or a preview goes as soon as the reef changes.
 
 ## What's proved
@@ -103,6 +104,7 @@ return, and none is about what's drawn.
 - That an address keeps its reef, and that wild and daily reefs differ from each other. dive.tests
   pins the 24 charted reefs, 35 wild ones and 9 daily ones. One wild and one daily reef are also
   played in the browser. They use only the calls of `random` that Stet promises to keep the same.
+- That one bad entry costs the logbook no other. It's tried with generated names and JSON.
 - The page: its figures and messages, the colors on the canvas, keys, swipes and interrupted
   gestures, Back and reloads, what's saved, and small windows.
 

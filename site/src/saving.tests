@@ -95,3 +95,11 @@ test "entries that can't be read cost no other reef its win, now or after the ne
   tab.reload()
   expect tally(tab) == "3 of 24 restored · 3 pearls"
 }
+
+test "text that isn't a logbook counts as an empty one, and the next win sets it aside" {
+  saved = each("not a logbook", `{"best":7}`)
+  tab = open_with_logbook("/", saved)
+  send(tab, "down left right")
+  expect tab.stored(:local, "logbook") == some(`{"best":{"1":["down","left","right"]}}`)
+  expect tab.stored(:local, "logbook.unread") == some(saved)
+}

@@ -9,8 +9,20 @@ pub Logbook is Json
 
 pub fn Logbook.new() -> Logbook { Logbook {} }
 
-// This is none if the text isn't a logbook at all.
-pub fn Logbook.read(text: Str) -> Logbook? { json.try_decode<Logbook>(text) }
+// An entry that can't be read is left out. This is none if the text isn't a logbook at all.
+pub fn Logbook.read(text: Str) -> Logbook? {
+  if json.try_decode<Logbook>(text) is some(whole) { return whole }
+
+  // An entry that repeats a name, or is nested too deep, mustn't spoil the rest either.
+  options = json.Options { allow_duplicates: true, keep_deeper_raw: true }
+  document = json.parse_with(text, options) catch _ { return none }
+  var logbook = Logbook()
+  for entry in try document.at("best").as_object() {
+    logbook.best[entry.name] = entry.value.decode<List<Current>>() catch _ { continue }
+  }
+
+  logbook
+}
 
 // The browser may hand back anything, so a way is only given out once it's been tried on its reef.
 pub fn Logbook.best_for(self, id: Str, puzzle: Puzzle) -> List<Current>? {
