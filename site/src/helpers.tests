@@ -1,5 +1,6 @@
 // Steps that the page tests share.
 import test_tabs { BrowserTab, css, open_blank_tab, wait }
+import ./rules/grid { Current }
 
 // Every frame paints the whole canvas, so the tests take few of them.
 pub fn open_page(address: Str) -> BrowserTab {
@@ -22,3 +23,8 @@ pub fn advice(tab: BrowserTab) -> Text { tab.texts(css(".advice")).join("") }
 pub fn moves(tab: BrowserTab) -> Text { tab.texts(css(".tides .spent")).join(" ") }
 
 pub fn reef_name(tab: BrowserTab) -> Text { tab.texts(css(".title h2")).join("") }
+
+// The name of the current that's previewed, which is empty if there's none.
+pub fn previewed(tab: BrowserTab) -> Text {
+  Current.all.map(current => current.name).filter(name => tab.count(css(".{name}.aimed")) > 0).join(" ")
+}

@@ -1,5 +1,5 @@
 import test_tabs { css }
-import ./helpers { advice, moves, open_page, send }
+import ./helpers { advice, moves, open_page, previewed, send }
 
 with test_tabs
 
@@ -42,6 +42,22 @@ test "a hint and its preview go when the reef changes" {
   expect advice(tab) == "Try sending the current left." and tab.count(css(".aimed")) == 1
   tab.click("Little Arch")
   expect advice(tab) == welcome and tab.count(css(".aimed")) == 0
+}
+
+test "a hint's preview lasts just as long as its words, and gives way to the player's own" {
+  tab = open_page("/?reef=3")
+  tab.press("h")
+  tab.key_down("shift")
+  tab.press("tab")
+  tab.key_up("shift")
+  expect advice(tab) == "Try sending the current left." and previewed(tab) == "left"
+  tab.hover("Current down")
+  expect previewed(tab) == "down"
+  tab.hover("Hint")
+  expect previewed(tab) == "left"
+  tab.press("right")
+  expect advice(tab) == "No bare rock is in range going right, so no tide was spent."
+  expect previewed(tab) == ""
 }
 
 test "hints alone restore the last and largest reef" {
