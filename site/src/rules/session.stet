@@ -38,6 +38,11 @@ pub fn Session.forecast(self) -> List<Larva> {
     result.is_empty()
   }
 
+  // While a hint names a current and the player is previewing no other, the reef previews that one.
+  claim if @notice is some(:hint(:send(named))) and @aim is none {
+    foretells(result, @game.reef(), named)
+  }
+
   claim terminates
   claim never panics except ["deep recursion"]
 
