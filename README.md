@@ -22,8 +22,6 @@ It's written in Stet, whose pages are experimental. It has only been tried in Ch
 - Is a kind at its marked depth once one of its corals lives in that row? That's what's built. The
   brief's "proper places" could also mean that a kind has to stay out of the other depths.
 - Should a game that's under way outlast a reload or Back? Its moves, at most eight, are lost.
-- Should a hint's preview last as long as its words? It goes when Shift is let go, as after
-  Shift+Tab, or when the pointer leaves an arrow.
 
 ## The rules
 
@@ -53,6 +51,10 @@ Where the brief is silent:
   that isn't a logbook at all is treated as an empty one, with no notice, and the next win moves it
   to the browser's key "logbook.unread".
 - A hint or a preview goes as soon as the reef changes.
+- A hint's preview lasts just as long as its words. While you preview another current, that one
+  shows, and the hint's comes back when you stop.
+- If the pointer, a swipe and Shift preview at once, the latest shows, and each ends only its own.
+  Asking for a hint that names a current ends them all, so that you see it.
 
 ## What's proved
 
@@ -68,7 +70,9 @@ Where the brief is silent:
 - **Hints.** There's one for any reef that isn't restored yet. A current that it names is one that
   the game accepts, and begins a shortest way to finish in time. When it says that the reef can't be
   restored from here, no sequence of currents would do it in time, and it names the fewest tides to
-  undo for one that would. Asking for a hint previews the current that it names.
+  undo for one that would. Asking for a hint previews the current that it names, and that
+  one is previewed whenever the player previews no other. Telling when a gesture has ended is only
+  tested.
 - **Advice.** A hint, or a notice that a current settles nothing, is true of the reef as it stands
   for as long as it's kept. A tide, Undo and Restart each clear it and the preview, and a new game
   has neither. That a new address starts a new game is only tested, and so is the wording.

@@ -33,7 +33,7 @@ pub fn press(event: KeyEvent) {
   if event.repeat { return }
   match order {
     :send(current) => play.send(current)
-    :preview(current) => play.aim_at(current)
+    :preview(current) => play.aim(:shift, current)
     :undo => play.undo()
     :restart => play.restart()
     :hint => play.ask_for_hint()
@@ -42,5 +42,13 @@ pub fn press(event: KeyEvent) {
 
 // A preview lasts for as long as Shift is held.
 pub fn release(event: KeyEvent) {
-  if event.key == "Shift" { play.aim_at(none) }
+  if event.key == "Shift" { play.aim(:shift, none) }
+}
+
+// The page won't hear that Shift was let go in another window.
+task release_on_leaving {
+  loop {
+    await Window.wait_for(["blur"])
+    play.aim(:shift, none)
+  }
 }

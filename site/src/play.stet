@@ -7,7 +7,7 @@ import ./rules/game { Game }
 import ./rules/grid { Current }
 import ./rules/larvae { larvae_of }
 import ./rules/logbook { Logbook }
-import ./rules/session { Session }
+import ./rules/session { Input, Session }
 import ./sound
 
 live saved = storage.slot("logbook", Logbook(), from_text: Logbook.read)
@@ -19,7 +19,7 @@ var session = Session(@chart.puzzle)
 
 pub live game = @session.game
 pub live notice = @session.notice
-pub live aim = @session.aim
+pub live previewed = @session.previewed()
 pub live forecast = @session.forecast()
 pub live reef = @game.reef()
 pub live status = @game.status()
@@ -57,7 +57,7 @@ task follow_address {
   @session = Session(@chart.puzzle)
 }
 
-pub fn aim_at(current: Current?) { @session.aim = current }
+pub fn aim(input: Input, current: Current?) { @session.aim(input, current) }
 
 pub fn send(current: Current) {
   larvae = larvae_of(@reef, current)

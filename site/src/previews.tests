@@ -54,3 +54,26 @@ test "the player's latest preview shows, or else the hint's, after any gestures"
     expect previewed(tab) == (previews.last()?.1 else hinted)
   }
 }
+
+test "a hint's preview comes back if Shift is let go in a dialog" {
+  tab = open_page("/?reef=3")
+  tab.press("h")
+  tab.key_down("shift")
+  tab.press("down")
+  tab.click("How to play")
+  expect previewed(tab) == "down"
+  tab.key_up("shift")
+  tab.click("Close")
+  expect previewed(tab) == "left"
+}
+
+test "a hint's preview comes back if the player leaves the window with Shift held" {
+  tab = open_page("/?reef=3")
+  tab.press("h")
+  tab.key_down("shift")
+  tab.press("down")
+  expect previewed(tab) == "down"
+  tab.hide()
+  tab.show()
+  expect previewed(tab) == "left"
+}

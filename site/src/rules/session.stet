@@ -9,12 +9,16 @@ import ./puzzle { Puzzle }
 // What the page has to say about the player's last request.
 pub type Notice = wasted(Current) | hint(Hint)
 
+// A current that the player is thinking of sending, and how they're previewing it.
+type Aim { input: Input, current: Current }
+pub type Input = pointer | swipe | shift
+
 pub type Session {
   pub readonly game: Game,
   pub readonly notice: Notice? = none,
 
-  // The current that the player is thinking of sending.
-  pub aim: Current? = none,
+  // The player's own previews that are under way, with the latest last.
+  aims: List<Aim> = [],
 }
   // Whatever the page is saying is true of the reef as it stands.
   claim match @notice {
@@ -23,7 +27,7 @@ pub type Session {
     none => true
   }
 
-spec fn Session.is_clear(self) -> Bool { @notice is none and @aim is none }
+spec fn Session.is_clear(self) -> Bool { @notice is none and @previewed() is none }
 
 pub fn Session.new(puzzle: Puzzle) -> Session {
   claim result.game.puzzle == puzzle and result.game.moves.is_empty() and result.is_clear()
@@ -31,22 +35,41 @@ pub fn Session.new(puzzle: Puzzle) -> Session {
   Session { game: Game(puzzle) }
 }
 
+// Begins, changes or ends the preview that's made by this input.
+pub fn Session.aim(edit self, input: Input, current: Current?) {
+  claim @game == old @game and @notice == old @notice
+  claim if current is not none { @previewed() == current }
+  claim if current is none { @aims == (old @aims).filter(aim => aim.input != input) }
+
+  @aims.retain(aim => aim.input != input)
+  if current is some(aimed) { @aims.push(Aim { input, current: aimed }) }
+}
+
+// A hint's preview is worked out from its words, so that neither can outlast the other.
+pub fn Session.previewed(self) -> Current? {
+  if @aims.last() is some(aim) { return aim.current }
+  if @notice is some(:hint(:send(named))) { named } else { none }
+}
+
 pub fn Session.forecast(self) -> List<Larva> {
-  claim if @aim is some(current) and @game.status() == :playing {
+  claim if @previewed() is some(current) and @game.status() == :playing {
     foretells(result, @game.reef(), current)
   } else {
     result.is_empty()
   }
 
   // While a hint names a current and the player is previewing no other, the reef previews that one.
-  claim if @notice is some(:hint(:send(named))) and @aim is none {
+  claim if @notice is some(:hint(:send(named))) and @aims.is_empty() {
     foretells(result, @game.reef(), named)
   }
+
+  // Nothing is previewed unless the player or a hint asks for it.
+  claim if @notice is not some(:hint(:send(_))) and @aims.is_empty() { result.is_empty() }
 
   claim terminates
   claim never panics except ["deep recursion"]
 
-  match @aim {
+  match @previewed() {
     some(current) if @game.status() == :playing => larvae_of(@game.reef(), current)
     else => []
   }
@@ -77,11 +100,13 @@ pub fn Session.send(edit self, current: Current) -> Bool {
 pub fn Session.ask_for_hint(edit self) {
   claim @game == old @game
   claim @game.status() == :restored or @notice is some(:hint(_))
-  claim if @game.status() != :restored and @notice is some(:hint(:send(named))) { @aim == named }
+  claim if @game.status() != :restored and @notice is some(:hint(:send(named))) {
+    @previewed() == named
+  }
 
   hint = hint_for(@game) else return
   @notice = :hint(hint)
-  if hint is :send(current) { @aim = current }
+  if hint is :send(_) { @aims.clear() }
 }
 
 pub fn Session.undo(edit self) {

@@ -1,6 +1,6 @@
 import ../atlas/atlas
 
-type Step = send(Current) | aim(Current?) | hint | undo | restart
+type Step = send(Current) | aim(Input, Current?) | hint | undo | restart
 type Steps = List<Step> where it.size <= 12
 
 test "the advice and the preview are about the reef as it stands, after any steps" (steps: Steps) {
@@ -8,7 +8,7 @@ test "the advice and the preview are about the reef as it stands, after any step
   for step in steps {
     match step {
       :send(current) => _ = session.send(current)
-      :aim(current) => session.aim = current
+      :aim(input, current) => session.aim(input, current)
       :hint => session.ask_for_hint()
       :undo => session.undo()
       :restart => session.restart()
@@ -25,7 +25,7 @@ test "the advice and the preview are about the reef as it stands, after any step
       }
     }
 
-    if session.aim is some(current) { _ = played.play(current) }
+    if session.previewed() is some(current) { _ = played.play(current) }
     expect foreseen == played.reef()
   }
 }

@@ -26,14 +26,14 @@ pub view Board() {
   fn finish(event: PointerEvent, chosen: Current?) {
     if @press?.pointer != event.id { return }
     @press = none
-    play.aim_at(none)
+    play.aim(:swipe, none)
     if chosen is some(current) { play.send(current) }
   }
 
   <div
     class="board"
     on.pointerdown={begin(event)}
-    on.pointermove={if @press?.pointer == event.id { play.aim_at(swipe(event)) }}
+    on.pointermove={if @press?.pointer == event.id { play.aim(:swipe, swipe(event)) }}
     on.pointerup={finish(event, swipe(event))}
     on.pointercancel={finish(event, none)}
   ></div>

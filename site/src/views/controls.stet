@@ -36,10 +36,10 @@ pub view Currents() {
       <button
         class={current.name}
         aria-label="Current {current.name}"
-        class.aimed={play.aim == current}
+        class.aimed={play.previewed == current}
         on.click={play.send(current)}
-        on.pointermove={if not event.touch { play.aim_at(current) }}
-        on.pointerleave={play.aim_at(none)}
+        on.pointermove={if not event.touch { play.aim(:pointer, current) }}
+        on.pointerleave={play.aim(:pointer, none)}
       >
         <Arrow current={current}/>
       </button>
