@@ -8,7 +8,8 @@ There are 24 charted reefs, a daily reef, and wild ones that you can share by th
 
 - **To send a current,** click an arrow, press an arrow key, or swipe across the reef.
 - **To preview one,** point at its arrow, hold your swipe, or hold Shift with the key.
-- **Z** undoes, **R** restarts and **H** gives a hint. Your best ways are kept in the browser.
+- **Z** undoes, **R** restarts and **H** gives a hint. Your best ways are kept in the browser, and
+  so are your games under way.
 
 It's written in Stet, whose pages are experimental. It has only been tried in Chromium.
 
@@ -16,12 +17,6 @@ It's written in Stet, whose pages are experimental. It has only been tried in Ch
     stet prove          # proves the claims
     stet test           # runs the tests, which need Node 22.15 or later, and Chromium
     stet release        # writes the site to site/dist
-
-## Questions for the owner
-
-- Is a kind at its marked depth once one of its corals lives in that row? That's what's built. The
-  brief's "proper places" could also mean that a kind has to stay out of the other depths.
-- Should a game that's under way outlast a reload or Back? Its moves, at most eight, are lost.
 
 ## The rules
 
@@ -38,11 +33,12 @@ Where the brief is silent:
 
 - There are four currents, and four kinds with ranges of 1 to 4 spaces. Larvae pass over water and
   corals, and one that loses a race is lost.
-- A kind has reached its marked depth once any one of its corals lives in that row.
+- A kind has reached its marked depth once any one of its corals lives in that row. It may live at
+  other depths too.
 - You get one more tide than the shortest way takes. Doing without it earns a pearl.
 - A current that would settle nothing is refused, and costs no tide.
 - Undo and hints are free, and every reef is open from the start.
-- A reload starts the reef over. Wild reefs aren't logged, and the daily one goes by your own date.
+- Wild reefs aren't logged, and the daily one goes by your own date.
 - An address that names no reef opens your first unrestored one, or else today's. It's then
   rewritten to name that reef, so that Back and a reload return to it.
 - An address that names a reef gives the same one for good.
@@ -55,6 +51,24 @@ Where the brief is silent:
   shows, and the hint's comes back when you stop.
 - If the pointer, a swipe and Shift preview at once, the latest shows, and each ends only its own.
   Asking for a hint that names a current ends them all, so that you see it.
+
+A game under way:
+
+- However a reef is opened, it opens where you left it in this browser. Undo takes its currents back
+  one by one, and they count towards the tide limit and the pearl.
+- Each charted and daily reef keeps its own game. Of the wild reefs, only the one where a current
+  was last sent does. A refused current doesn't count as sent.
+- A lost game is kept, and shows its outcome. A won game isn't. Restart and Try again forget the
+  game, and what Undo leaves is kept, even after a win.
+- Hints, notices and previews aren't kept, and opening a game rings no chimes. The address names
+  only the reef, so a shared link gives no moves away.
+- A saved game counts only if the reef would accept each of its currents in turn from the start, and
+  they don't restore it. Any other opens afresh, and costs no other reef its game. A saved game
+  never marks a reef as restored.
+- One tab never changes the game that another is showing, or loses the game of another charted or
+  daily reef. Where two play one reef, the latest change is kept.
+- If there's no room to save a game, play goes on with no notice, and the reef next opens as it was
+  last saved.
 
 ## What's proved
 
