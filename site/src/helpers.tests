@@ -26,5 +26,8 @@ pub fn reef_name(tab: BrowserTab) -> Text { tab.texts(css(".title h2")).join("")
 
 // The name of the current that's previewed, which is empty if there's none.
 pub fn previewed(tab: BrowserTab) -> Text {
-  Current.all.map(current => current.name).filter(name => tab.count(css(".{name}.aimed")) > 0).join(" ")
+  Current.all
+    .map(current => current.name)
+    .filter(name => tab.count(css(".{name}.aimed")) > 0)
+    .join(" ")
 }

@@ -1,18 +1,45 @@
 // One attempt at a puzzle. Only the currents are kept, and the reef is worked out from them.
 import ./grid { Current, Spot }
 import ./laws { one_tide_for_each_move }
-import ./puzzle { Puzzle, is_restored }
+import ./puzzle { Puzzle, is_restored, wastes_no_tide }
 import ./reef { Reef }
 
 pub type Status = playing | restored | misplaced | out_of_tides
 
 pub type Game { pub readonly puzzle: Puzzle, pub readonly moves: List<Current> }
+  // Every game is one that a player could have played, however it was made.
   claim @moves.size <= @puzzle.tide_limit()
+  claim wastes_no_tide(@puzzle.start, @moves)
 
 pub fn Game.new(take puzzle: Puzzle) -> Game {
   claim result.reef() == puzzle.start and result.tides_left() == puzzle.solution.size + 1
 
   Game { puzzle, moves: [] }
+}
+
+// Picks up a game from its saved currents. The browser may hand back anything, so they're played
+// again, and the game starts afresh if one is refused or they restore the reef.
+pub fn Game.resume(puzzle: Puzzle, saved: [Current]) -> Game {
+  spec counts = saved.size <= puzzle.solution.size + 1
+    and wastes_no_tide(puzzle.start, saved)
+    and not is_restored(puzzle.start.after_all(saved), puzzle.marks)
+  claim result.puzzle == puzzle
+  claim if counts { result.moves == saved } else { result.moves.is_empty() }
+
+  var game = Game(puzzle)
+  for tide, current in saved {
+    invariant game.puzzle == puzzle and game.moves == saved[..tide]
+
+    if not game.play(current) { return Game(puzzle) }
+  }
+
+  if game.status() == :restored { Game(puzzle) } else { game }
+}
+
+// Coming back to a game that isn't won never gains a tide or loses one.
+pub proof fn games_resume_as_they_were(game: Game) {
+  require game.status() != :restored
+  claim Game.resume(game.puzzle, game.moves) == game
 }
 
 pub fn Game.reef(self) -> Reef { @puzzle.start.after_all(@moves) }

@@ -61,3 +61,15 @@ test "undo takes back one move, and restart takes back all" {
   game.undo()
   expect game == race()
 }
+
+test "a game that's under way or lost is resumed as it was" {
+  saved: List<Current> = each([], [:right], [:left, :down])
+  expect Game.resume(race().puzzle, saved).moves == saved
+}
+
+test "a saved game starts afresh if a current is refused, or the reef is restored" {
+  saved: List<Current> =
+    each([:up], [:right, :up], [:left, :down, :down], [:right, :down], List.filled(50_000, :left))
+
+  expect Game.resume(race().puzzle, saved) == race()
+}

@@ -34,7 +34,7 @@ pub fn is_restored(reef: Reef, marks: [Mark]) -> Bool {
 }
 
 // A game refuses a current that settles nothing, so a solution mustn't have one.
-spec fn wastes_no_tide(start: Reef, currents: [Current]) -> Bool {
+pub spec fn wastes_no_tide(start: Reef, currents: [Current]) -> Bool {
   every tide in 0..currents.size {
     before = start.after_all(currents[..tide])
     before.after(currents[tide]) != before
