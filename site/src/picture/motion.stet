@@ -22,7 +22,7 @@ pub data Sprout { kind: Kind, size: F64 }
 
 pub type Motion {
   start: Reef,
-  moves: List<Current> = [],
+  moves: List<Current>,
   reef: Reef,
   pub readonly flights: List<Flight> = [],
   pub readonly sprouts: Map<Spot, Sprout> = Map(),
@@ -36,12 +36,13 @@ pub type Motion {
   pub readonly seconds_restored: F64 = 0.0,
 }
 
-pub fn Motion.new(start: Reef) -> Motion { Motion { start, reef: start } }
+// A game may open partway through, and the tides that it has already spent aren't shown again.
+pub fn Motion.new(game: Game) -> Motion {
+  Motion { start: game.puzzle.start, moves: game.moves, reef: game.reef() }
+}
 
 pub fn Motion.advance(edit self, game: Game, seconds: F64) {
-  if game.puzzle.start != @start {
-    self = Motion { ..Motion(game.puzzle.start), health: @health }
-  }
+  if game.puzzle.start != @start { self = Motion { ..Motion(game), health: @health } }
 
   if game.moves != @moves { @follow(game) }
   for edit flight in @flights { flight.age += seconds }

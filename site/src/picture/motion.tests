@@ -3,7 +3,7 @@ import ../atlas/atlas
 const first_light = atlas.charts[0].puzzle
 
 test "a coral appears only once its larva has landed" {
-  var game = Game(first_light), motion = Motion(first_light.start)
+  var game = Game(first_light), motion = Motion(game)
   below_brain = Spot { column: 1, row: 3 }
   expect game.play(:down)
   motion.advance(game, 0.3)
@@ -13,11 +13,18 @@ test "a coral appears only once its larva has landed" {
   expect motion.flights.is_empty() and motion.sprouts.get(below_brain)?.kind == :brain
 }
 
+test "a game that opens partway through is shown as it stands, with no larvae on their way" {
+  game = Game.resume(atlas.charts[2].puzzle, [:left, :down])
+  var motion = Motion(each(game, Game(first_light)))
+  motion.advance(game, 0.1)
+  expect game.moves.size == 2 and motion.flights.is_empty() and motion.shown_reef() == game.reef()
+}
+
 type Step = send(Current) | undo | restart | frame(ms: u8)
 
 test "the picture catches up with the game, however it's interrupted" (steps: List<Step>) {
   puzzle = atlas.charts[6].puzzle
-  var game = Game(puzzle), motion = Motion(puzzle.start)
+  var game = Game(puzzle), motion = Motion(game)
   for step in steps {
     match step {
       :send(current) => _ = game.play(current)

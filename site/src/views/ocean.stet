@@ -37,7 +37,7 @@ fn name_of(cell: Cell) -> Text {
 
 fn animate(canvas: HTMLCanvasElement) {
   pen = canvas.get_context("2d") else return
-  var sprites = Sprites(), motion = Motion(play.game.puzzle.start)
+  var sprites = Sprites(), motion = Motion(play.game)
   var last_frame = await Window.next_frame()
   loop {
     now = await Window.next_frame()
