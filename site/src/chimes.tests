@@ -1,5 +1,5 @@
 import test_tabs
-import ./helpers { open_page, send }
+import ./helpers { moves, open_page, send }
 import ./speaker { Speaker }
 
 // A tone counts as ringing until it's hushed, so these tests don't depend on how long one lasts.
@@ -17,6 +17,15 @@ test "each larva that settles rings a chime" {
   tab = open_page("/")
   send(tab, "up down")
   expect Speaker.ringing == 2
+}
+
+test "opening a saved game rings no chimes" {
+  tab = open_page("/?reef=3")
+  send(tab, "left down")
+  rung = Speaker.ringing
+  tab.reload()
+  send(tab, "")
+  expect moves(tab) == "left down" and rung > 0 and Speaker.ringing == rung
 }
 
 test "turning the sound off cuts a win's chimes short" {

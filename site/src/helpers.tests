@@ -24,6 +24,15 @@ pub fn moves(tab: BrowserTab) -> Text { tab.texts(css(".tides .spent")).join(" "
 
 pub fn reef_name(tab: BrowserTab) -> Text { tab.texts(css(".title h2")).join("") }
 
+pub fn outcome(tab: BrowserTab) -> List<Text> { tab.texts(css(".outcome h3, .outcome p")) }
+
+pub fn tally(tab: BrowserTab) -> Text {
+  tab.click("Reefs")
+  words = tab.texts(css(".tally")).join("")
+  tab.click("Close")
+  words
+}
+
 // The name of the current that's previewed, which is empty if there's none.
 pub fn previewed(tab: BrowserTab) -> Text {
   Current.all

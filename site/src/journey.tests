@@ -1,10 +1,8 @@
 // Going from reef to reef, each way that a game can end, and what's remembered.
 import test_tabs { BrowserTab, css, open_blank_tab, wait }
-import ./helpers { advice, moves, open_page, reef_name, send }
+import ./helpers { advice, moves, open_page, outcome, reef_name, send }
 
 with test_tabs
-
-fn outcome(tab: BrowserTab) -> List<Text> { tab.texts(css(".outcome h3, .outcome p")) }
 
 test "a restored reef leads to the next, which starts afresh" {
   tab = open_page("/")
@@ -34,7 +32,7 @@ test "Back returns to the reef before, even if the first address didn't name it"
   expect reef_name(tab) == "Stepping Stones"
 }
 
-test "a reload starts the same reef over, even if the first address didn't name it" {
+test "a reload after a win starts the same reef over, even if the first address didn't name it" {
   tab = open_page("/")
   send(tab, "down left right")
   tab.reload()

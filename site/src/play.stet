@@ -8,6 +8,7 @@ import ./rules/grid { Current }
 import ./rules/larvae { larvae_of }
 import ./rules/logbook { Logbook }
 import ./rules/session { Input, Session }
+import ./saved_games
 import ./sound
 
 live saved = storage.slot("logbook", Logbook(), from_text: Logbook.read)
@@ -15,7 +16,7 @@ pub live logbook = @saved.value
 
 pub var dive = dive_at_address()
 pub var chart = @dive.chart()
-var session = Session(@chart.puzzle)
+var session = Session(saved_games.open(@dive, @chart.puzzle))
 
 pub live game = @session.game
 pub live notice = @session.notice
@@ -54,7 +55,8 @@ task follow_address {
   if wanted == @dive { return }
   @dive = wanted
   @chart = wanted.chart()
-  @session = Session(@chart.puzzle)
+  @session = Session(saved_games.open(wanted, @chart.puzzle))
+  run_tide.stop()
 }
 
 pub fn aim(input: Input, current: Current?) { @session.aim(input, current) }
@@ -62,6 +64,7 @@ pub fn aim(input: Input, current: Current?) { @session.aim(input, current) }
 pub fn send(current: Current) {
   larvae = larvae_of(@reef, current)
   if not @session.send(current) { return }
+  saved_games.save(@dive, @game)
   run_tide()
   sound.ring_tide(larvae)
   if @status == :restored { celebrate() }
@@ -84,6 +87,13 @@ action run_tide() {
 
 pub fn ask_for_hint() { @session.ask_for_hint() }
 
-pub fn undo() { @session.undo() }
+pub fn undo() { take_back(it => it.undo()) }
 
-pub fn restart() { @session.restart() }
+pub fn restart() { take_back(it => it.restart()) }
+
+fn take_back(change: fn(edit Session)) {
+  // With nothing to take back, a save would only wipe out another tab's game on this reef.
+  has_moves = not @game.moves.is_empty()
+  change(edit @session)
+  if has_moves { saved_games.save(@dive, @game) }
+}

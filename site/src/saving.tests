@@ -2,7 +2,7 @@
 import json
 import test_tabs { BrowserTab, css, open_blank_tab }
 import ./atlas/atlas { charts }
-import ./helpers { open_page, reef_name, send }
+import ./helpers { open_page, reef_name, send, tally }
 
 with test_tabs
 
@@ -12,13 +12,6 @@ fn open_with_logbook(address: Str, saved: Str) -> BrowserTab {
   tab.set_frame_rate(5)
   tab.visit(address)
   tab
-}
-
-fn tally(tab: BrowserTab) -> Text {
-  tab.click("Reefs")
-  words = tab.texts(css(".tally")).join("")
-  tab.click("Close")
-  words
 }
 
 test "a win is saved under its reef's id, in the order that it was played" {

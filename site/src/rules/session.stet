@@ -4,7 +4,6 @@ import ./game { Game }
 import ./grid { Current }
 import ./hint { Hint, hint_for }
 import ./larvae { Larva, foretells, larvae_of }
-import ./puzzle { Puzzle }
 
 // What the page has to say about the player's last request.
 pub type Notice = wasted(Current) | hint(Hint)
@@ -29,10 +28,10 @@ pub type Session {
 
 spec fn Session.is_clear(self) -> Bool { @notice is none and @previewed() is none }
 
-pub fn Session.new(puzzle: Puzzle) -> Session {
-  claim result.game.puzzle == puzzle and result.game.moves.is_empty() and result.is_clear()
+pub fn Session.new(take game: Game) -> Session {
+  claim result.game == game and result.is_clear()
 
-  Session { game: Game(puzzle) }
+  Session { game }
 }
 
 // Begins, changes or ends the preview that's made by this input.

@@ -4,7 +4,7 @@ type Step = send(Current) | aim(Input, Current?) | hint | undo | restart
 type Steps = List<Step> where it.size <= 12
 
 test "the advice and the preview are about the reef as it stands, after any steps" (steps: Steps) {
-  var session = Session(atlas.charts[2].puzzle)
+  var session = Session(Game(atlas.charts[2].puzzle))
   for step in steps {
     match step {
       :send(current) => _ = session.send(current)
