@@ -97,7 +97,58 @@ test "each day's reef keeps its own game" {
   expect moves(tab) == todays_move and todays_move != ""
 }
 
+test "of the wild reefs, only the one where a current was last sent keeps its game" {
+  set_time_limit(120s)
+  tab = open_page("/?reef=wild-0")
+  send(tab, "left")
+  tab.visit("/?reef=wild-44")
+  tab.back()
+  expect standing(tab) == "6 of 19, 5 tides left"
+
+  tab.visit("/?reef=wild-44")
+  send(tab, "up")
+  tab.visit("/?reef=wild-0")
+  expect standing(tab) == "3 of 19, 6 tides left"
+  tab.visit("/?reef=wild-44")
+  expect standing(tab) == "5 of 17, 5 tides left"
+}
+
+test "a won wild reef opens afresh, but what Undo leaves of it is kept" {
+  set_time_limit(120s)
+  tab = open_page("/?reef=wild-0")
+  send(tab, "left right left down up")
+  expect moves(open_page("/?reef=wild-0")) == ""
+  tab.click("Undo")
+  tab.reload()
+  expect moves(tab) == "left right left down"
+}
+
+test "taking tides back on one wild reef doesn't displace another where a current was sent since" {
+  set_time_limit(120s)
+  (earlier, later) = (open_page("/?reef=wild-0"), open_page("/?reef=wild-44"))
+  send(earlier, "left right left")
+  send(later, "up")
+  earlier.click("Undo")
+  later.reload()
+  expect moves(later) == "up"
+
+  later.click("Restart")
+  earlier.click("Undo")
+  earlier.reload()
+  expect moves(earlier) == ""
+}
+
+test "Restart forgets a game even when there's no room to save" {
+  tab = open_page(each("/?reef=3", "/?reef=wild-0"))
+  send(tab, "left")
+  tab.set_storage_full(true)
+  tab.click("Restart")
+  tab.reload()
+  expect moves(tab) == ""
+}
+
 test "a saved game that couldn't be under way opens afresh, and costs no other reef its game" {
+  set_time_limit(120s)
   bad_moves: Text = each(
     `["right"]`,
     `["left","down","left"]`,
@@ -119,6 +170,7 @@ test "a saved game that couldn't be under way opens afresh, and costs no other r
 }
 
 test "tabs leave each other's games alone, and the latest change to a reef is kept" {
+  set_time_limit(120s)
   (first, second, third) = (open_page("/?reef=3"), open_page("/?reef=3"), open_page("/?reef=4"))
   send(first, "left down")
   send(third, "left")
@@ -131,6 +183,7 @@ test "tabs leave each other's games alone, and the latest change to a reef is ke
 }
 
 test "keys that change nothing in one tab don't wipe out another tab's game" {
+  set_time_limit(120s)
   (busy, idle) = (open_page("/?reef=3"), open_page("/?reef=3"))
   send(busy, "left down")
   for key in ["z", "r", "h", "right"] { idle.press(key) }

@@ -95,5 +95,5 @@ fn take_back(change: fn(edit Session)) {
   // With nothing to take back, a save would only wipe out another tab's game on this reef.
   has_moves = not @game.moves.is_empty()
   change(edit @session)
-  if has_moves { saved_games.save(@dive, @game) }
+  if has_moves { saved_games.save_taken_back(@dive, @game) }
 }
