@@ -55,7 +55,20 @@ task follow_address {
   if wanted == @dive { return }
   @dive = wanted
   @chart = wanted.chart()
-  @session = Session(saved_games.open(wanted, @chart.puzzle))
+  open_game()
+}
+
+// Back can wake a page that the browser had put aside, whose game may have been played on since.
+task reopen_on_waking {
+  loop {
+    await Window.wait_for(["pagehide"])
+    await Window.wait_for(["pageshow"])
+    open_game()
+  }
+}
+
+fn open_game() {
+  @session = Session(saved_games.open(@dive, @chart.puzzle))
   run_tide.stop()
 }
 
