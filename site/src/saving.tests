@@ -89,6 +89,13 @@ test "entries that can't be read cost no other reef its win, now or after the ne
   expect tally(tab) == "3 of 24 restored · 3 pearls"
 }
 
+test "twelve pearls outlast a thirteenth entry that can't be read" {
+  ways = List.filled_by(12, i => "\"{i + 1}\":{json.encode(charts[i].puzzle.solution)}")
+  entries = ways.join(",") + each(`,"13":["sideways"]`, `,"13":7`)
+  tab = open_with_logbook("/", `{"best":{` + entries + "}}")
+  expect reef_name(tab) == "The Pillars" and tally(tab) == "12 of 24 restored · 12 pearls"
+}
+
 test "text that isn't a logbook counts as an empty one, and the next win sets it aside" {
   saved = each("not a logbook", `{"best":7}`)
   tab = open_with_logbook("/", saved)

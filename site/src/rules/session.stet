@@ -26,7 +26,7 @@ pub type Session {
     none => true
   }
 
-spec fn Session.is_clear(self) -> Bool { @notice is none and @previewed() is none }
+spec fn Session.is_clear(self) -> Bool { @notice is none and @aims.is_empty() }
 
 pub fn Session.new(take game: Game) -> Session {
   claim result.game == game and result.is_clear()
