@@ -16,9 +16,6 @@ fn key_of(dive: Dive) -> Text {
 
 pub proof fn only_wild_reefs_share_a_key(one: Dive, other: Dive) {
   claim (key_of(one) == key_of(other)) == (one == other or (one is :wild(_) and other is :wild(_)))
-
-  ids_read_back(one)
-  ids_read_back(other)
 }
 
 fn record_of(dive: Dive, game: Game) -> SavedGame {
