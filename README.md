@@ -88,8 +88,8 @@ A game under way:
   one is previewed whenever the player previews no other. Telling when a gesture has ended is only
   tested.
 - **Advice.** A hint, or a notice that a current settles nothing, is true of the reef as it stands
-  for as long as it's kept. A tide, Undo and Restart each clear it and the preview, and a new game
-  has neither. That a new address starts a new game is only tested, and so is the wording.
+  for as long as it's kept. A tide, Undo and Restart each clear it and the preview, and a game
+  opens with neither. That a new address opens its reef's game is only tested, as is the wording.
 - **Previews.** The larvae that a preview expects to settle are just the corals that the tide would
   add to the reef as it stands, by rock and by color. Drawing them is only tested, and so are the
   larvae that don't settle.
@@ -98,6 +98,12 @@ A game under way:
   logged. That the page logs a game under the right reef, and leaves out wild ones, is only tested.
   A way that's read back from the browser counts just if it restores its reef in time. Any other
   gives way to a real win.
+- **Saved games.** Whatever is saved, the game that opens is one that could have been played on that
+  reef. Saved currents count just if they fit the tide limit, each settles a rock, and they don't
+  restore the reef. The text that's made for a game reads back as that same game on its own reef,
+  unless it was won, and as a fresh one on any other. Only wild reefs share a key. A save writes no
+  key but its reef's, never the logbook's, and reading a game writes none. That the page saves each
+  change, and which wild reef keeps its game, are only tested.
 - **Addresses.** A reef's id reads back as that reef, so no two share one. The next reef is the
   next charted one, and the reef to pick up at is the first that isn't logged. That the page goes
   there is only tested.
@@ -124,10 +130,11 @@ return, and none is about what's drawn.
   played in the browser. They use only the calls of `random` that Stet promises to keep the same.
 - That one bad entry costs the logbook no other. It's tried with generated names and JSON.
 - The page: its figures and messages, the colors on the canvas, keys, swipes and interrupted
-  gestures, Back and reloads, what's saved, and small windows.
+  gestures, Back and reloads, what's saved, several tabs, full storage, and small windows.
 
 The look of the animation isn't tested. The chimes are tested on a fake speaker, so no test hears
-what speaker.stet really plays.
+what speaker.stet really plays. The tests' tabs have no back/forward cache, so a page that Back wakes
+from it was only tried by hand.
 
 ## The code
 
@@ -138,6 +145,7 @@ what speaker.stet really plays.
 | picture/ | The drawings, and motion.stet, which trails the game so that it can be animated |
 | views/ | The canvas, the panel and the dialogs |
 | play.stet | The page's state, and all that a player can do to it |
+| saved_games.stet | Games under way, which the browser keeps under "game/" and the reef's id, or "game/wild" |
 
 It uses Stet's look, icons, dialogs, tooltips and shortcuts. It leaves out three parts that might
 have fitted. extra/undo keeps old values, where a game is only a list of moves to shorten.
