@@ -8,8 +8,8 @@ There are 24 charted reefs, a daily reef, and wild ones that you can share by th
 
 - **To send a current,** click an arrow, press an arrow key, or swipe across the reef.
 - **To preview one,** point at its arrow, hold your swipe, or hold Shift with the key.
-- **Z** undoes, **R** restarts and **H** gives a hint. Your best ways are kept in the browser, and
-  so are your games under way.
+- **Z** undoes, **R** restarts, **H** gives a hint and **L** works the lookout. Your best ways are
+  kept in the browser, and so are your games under way and the dead ends that you've found.
 
 It's written in Stet, whose pages are experimental. It has only been tried in Chromium.
 
@@ -37,6 +37,8 @@ Where the brief is silent:
   other depths too.
 - You get one more tide than the shortest way takes. Doing without it earns a pearl.
 - A current that would settle nothing is refused, and costs no tide.
+- If tides and bare rocks remain but all four currents would be refused, the game is lost, and the
+  page says "The reef can't spread". If no tide remains either, it says that the tides ran out.
 - Undo and hints are free, and every reef is open from the start.
 - Wild reefs aren't logged, and the daily one goes by your own date.
 - An address that names no reef opens your first unrestored one, or else today's. It's then
@@ -69,6 +71,42 @@ A game under way:
   daily reef. Where two play one reef, the latest change is kept.
 - If there's no room to save a game, play goes on with no notice, and the reef next opens as it was
   last saved.
+
+The lookout:
+
+- It's off at first. The switch is remembered in this browser and, like the sound's, is the same in
+  every tab.
+- A bare rock is out of reach if no sequence of currents settles it in the tides left, counting the
+  spare. A mark is out of reach if none leaves its kind in that row. Each is judged alone, so a
+  hopeless game may have nothing out of reach.
+- While it's on and the game isn't over, it flags exactly what's out of reach on the reef as it
+  stands, apart from a mark that already shows as missed. Play goes on.
+- During play, the advice is the first of these that applies: a hint or a refusal, a missed mark,
+  the first flagged mark among the goals, how many rocks are flagged, and that every current that
+  would be accepted is crossed.
+
+Dead ends:
+
+- A position is the reef as it stands and the tides left, whatever order of currents led there.
+- The player finds that it's a dead end when their game stands there, however briefly, and is lost,
+  has a missed mark or has something flagged. A game that opens there stands there too. A hint that
+  says to undo finds every position that it would take back. A position is also found once it
+  accepts at least one current, and all that it accepts lead to found dead ends.
+- An arrow is crossed just when its current would be accepted and leads to a found dead end, with
+  the lookout on or off. It can still be previewed and sent.
+- A crossed current can never lead to a win in time, whatever was saved. A saved dead end that's
+  unreadable, or from which the reef could be restored in time, counts for nothing and costs nothing
+  else.
+- Found dead ends outlast Undo, Restart, Try again, reloads and a win on the spare tide. Winning
+  with a pearl forgets that reef's.
+- Each charted and daily reef keeps its own. Of the wild reefs, only the one that keeps its game
+  does. One that's still open in another tab goes on showing its own, and saves them again if a
+  current is sent there.
+- Two tabs on one reef both add to what's saved, and each sees the other's on next opening that
+  reef. What a pearl forgot is only saved again if it's found again. Saving a dead end never changes
+  a saved game.
+- With no room to save, they last while the reef stays open, with no notice.
+- Neither flags nor crosses change which currents are accepted, a hint, the tide limit or a pearl.
 
 ## What's proved
 
