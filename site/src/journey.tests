@@ -1,6 +1,6 @@
 // Going from reef to reef, each way that a game can end, and what's remembered.
 import test_tabs { BrowserTab, css, open_blank_tab, wait }
-import ./helpers { advice, moves, open_page, outcome, reef_name, send }
+import ./helpers { advice, moves, open_page, outcome, reef_name, send, tides_left }
 
 with test_tabs
 
@@ -68,6 +68,19 @@ test "when the tides run out, the player can try again" {
   tab = open_page("/?reef=4")
   send(tab, "up down down left up")
   expect outcome(tab) == ["The tides ran out", "2 rocks are still bare."]
+  tab.click("Try again")
+  expect moves(tab) == "" and tab.is_visible("Current up")
+}
+
+test "a reef that can't spread is a lost game, which is kept until Try again" {
+  set_time_limit(120s)
+  tab = open_page("/?reef=wild-44")
+  send(tab, "up left up down right")
+  expect outcome(tab) == ["The reef can't spread", "1 rock is still bare."]
+  tab.reload()
+  tab.press("left")
+  expect outcome(tab) == ["The reef can't spread", "1 rock is still bare."]
+  expect tides_left(tab) == "1 tide left"
   tab.click("Try again")
   expect moves(tab) == "" and tab.is_visible("Current up")
 }

@@ -4,7 +4,7 @@ import ./laws { one_tide_for_each_move }
 import ./puzzle { Puzzle, is_restored, wastes_no_tide }
 import ./reef { Reef }
 
-pub type Status = playing | restored | misplaced | out_of_tides
+pub type Status = playing | restored | misplaced | out_of_tides | stuck
 
 pub type Game { pub readonly puzzle: Puzzle, pub readonly moves: List<Current> }
   // Every game is one that a player could have played, however it was made.
@@ -54,14 +54,18 @@ pub fn Game.status(self) -> Status {
     }
   }
 
+  spec can_spread = any current: Current { @reef().after(current) != @reef() }
+
   claim (result == :restored) == (is_covered and has_every_mark)
   claim (result == :misplaced) == (is_covered and not has_every_mark)
-  claim (result == :playing) == (not is_covered and @tides_left() > 0)
+  claim (result == :playing) == (not is_covered and @tides_left() > 0 and can_spread)
+  claim (result == :stuck) == (not is_covered and @tides_left() > 0 and not can_spread)
 
   reef = @reef()
   if is_restored(reef, @puzzle.marks) { return :restored }
   if reef.is_covered() { return :misplaced }
-  if @tides_left() > 0 { :playing } else { :out_of_tides }
+  if @tides_left() == 0 { return :out_of_tides }
+  if Current.all.any(current => reef.after(current) != reef) { :playing } else { :stuck }
 }
 
 // A current that would settle nothing is refused, so that a slip doesn't cost a tide.

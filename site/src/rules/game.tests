@@ -53,6 +53,15 @@ test "there's one spare tide, and none after it" {
   expect not game.play(:right)
 }
 
+test "a game is stuck once bare rocks remain that no current would settle" {
+  // Only the staghorn's range gets from the middle rock to the bottom one.
+  start = sketch.read("B o S\n. . .\n. o .")
+  var game = Game(Puzzle.of(start, [], [:left, :down]) else panic("it has no solution"))
+  expect game.play(:right) and game.status() == :stuck and game.tides_left() == 2
+  expect not game.play(each(Current.all))
+  expect Game.resume(game.puzzle, game.moves) == game
+}
+
 test "undo takes back one move, and restart takes back all" {
   var game = played([:right, :down])
   game.undo()

@@ -54,7 +54,11 @@ view Success() {
 
 view Setback() {
   <h3>
-    if play.status == :misplaced { "Covered, but not quite" } else { "The tides ran out" }
+    match play.status {
+      :misplaced => "Covered, but not quite"
+      :stuck => "The reef can't spread"
+      else => "The tides ran out"
+    }
   </h3>
   <p>{setback()}</p>
   <button class="primary" autofocus on.click={play.restart()}>"Try again"</button>
