@@ -11,6 +11,7 @@
   --font-heading: "Iowan Old Style", "Palatino Linotype", Palatino, Georgia, serif;
   --ink: #f1fbfc;
   --soft-ink: #b9d8e0;
+  --flag: #ff6a1a;
   --glass: rgb(5 22 42 / 0.74);
   --edge: rgb(190 235 245 / 0.18);
 }

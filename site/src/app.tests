@@ -59,7 +59,7 @@ test "everything fits the window, with the controls clear of the board" {
   tab.resize(width, height)
   expect not tab.overflows_horizontally(css("html"))
   board = tab.bounding_box(css(".board"))
-  for control in tab.bounding_boxes(css("button")) {
+  for control in tab.bounding_boxes(css("button, .tools label")) {
     expect not control.overlaps(board) and control.y + control.height <= F64(height)
   }
 }

@@ -3,7 +3,7 @@ import widgets/shortcuts { Command, Listener }
 import ./play
 import ./rules/grid { Current }
 
-pub type Order = send(Current) | preview(Current) | undo | restart | hint
+pub type Order = send(Current) | preview(Current) | undo | restart | hint | lookout
 
 // The help shows these, and leaves the rest to be guessed from them.
 pub const listed: List<Command<Order>> = [
@@ -15,6 +15,7 @@ pub const listed: List<Command<Order>> = [
   Command { id: :undo, label: "Undo", keys: "z" },
   Command { id: :restart, label: "Restart", keys: "r" },
   Command { id: :hint, label: "Hint", keys: "h" },
+  Command { id: :lookout, label: "Lookout", keys: "l" },
 ]
 
 const unlisted: List<Command<Order>> = [
@@ -37,6 +38,7 @@ pub fn press(event: KeyEvent) {
     :undo => play.undo()
     :restart => play.restart()
     :hint => play.ask_for_hint()
+    :lookout => play.toggle_lookout()
   }
 }
 

@@ -7,12 +7,16 @@ import ./rules/game { Game }
 import ./rules/grid { Current }
 import ./rules/larvae { larvae_of }
 import ./rules/logbook { Logbook }
+import ./rules/lookout { flags_for }
 import ./rules/session { Input, Session }
 import ./saved_games
 import ./sound
 
 live saved = storage.slot("logbook", Logbook(), from_text: Logbook.read)
 pub live logbook = @saved.value
+
+live lookout = storage.slot("is_lookout_on", false, shows_notice: false)
+pub live is_lookout_on = @lookout.value
 
 pub var dive = dive_at_address()
 pub var chart = @dive.chart()
@@ -24,6 +28,7 @@ pub live previewed = @session.previewed()
 pub live forecast = @session.forecast()
 pub live reef = @game.reef()
 pub live status = @game.status()
+pub live flags = flags_for(@game, @is_lookout_on)
 
 // The outcome waits until the last larvae have landed.
 pub live is_over = @status != :playing and not run_tide.running
@@ -99,6 +104,8 @@ action run_tide() {
 }
 
 pub fn ask_for_hint() { @session.ask_for_hint() }
+
+pub fn toggle_lookout() { @lookout.set(not @is_lookout_on) }
 
 pub fn undo() { take_back(it => it.undo()) }
 

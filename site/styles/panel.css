@@ -24,6 +24,7 @@
 .goals strong { display: flex; align-items: center; gap: 0.35rem; margin-left: auto }
 .goal strong { color: var(--kind) }
 .goal.missed strong { color: var(--soft-ink); text-decoration: line-through }
+.goal.flagged strong svg { display: block; color: white; fill: var(--flag); scale: 1.3 }
 .cover progress { flex: 1; min-width: 0; background: var(--edge) }
 .cover progress::-webkit-progress-bar { background: none }
 .cover strong { justify-content: end; min-width: 3.6rem; font-variant-numeric: tabular-nums }
@@ -109,5 +110,22 @@
   .outcome { animation: none }
 }
 
-.tools { display: flex; justify-content: space-around }
-.tools button { padding-inline: 0.6rem }
+/* Each tool has its name below it, so that all four fit in one row on a phone. */
+.tools { display: grid; grid-template-columns: repeat(4, 1fr) }
+
+.tools :is(button, label) {
+  display: grid;
+  grid-template-rows: 1.1rem auto;
+  place-content: center;
+  place-items: center;
+  gap: 0.1rem;
+  margin: 0;
+  padding: 0;
+  font-size: 0.78rem;
+  font-weight: 500;
+  line-height: 1;
+}
+
+.tools svg { font-size: 1rem }
+.tools label { cursor: pointer }
+.tools input { margin: 0 }

@@ -1,4 +1,4 @@
-// The tides that are left, the four currents, and the buttons that take moves back.
+// The tides that are left, the four currents, and the tools that take moves back or give help.
 import icons { Icon }
 import ../play
 import ../rules/grid { Current }
@@ -60,5 +60,14 @@ pub view Tools() {
     <button class="ghost" disabled={play.status == :restored} on.click={play.ask_for_hint()}>
       <Icon name={icons.lightbulb}/>"Hint"
     </button>
+    <label>
+      <input
+        type="checkbox"
+        role="switch"
+        checked={play.is_lookout_on}
+        on.change={play.toggle_lookout()}
+      />
+      "Lookout"
+    </label>
   </div>
 }

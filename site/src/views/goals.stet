@@ -22,20 +22,23 @@ pub view Goals() {
 
 view MarkGoal(mark: Mark) {
   live progress = mark.progress(play.reef)
+  live is_flagged = play.flags.marks.has(mark)
 
-  <li class="goal {mark.kind.name} {@progress.name}">
+  <li class="goal {mark.kind.name} {@progress.name}" class.flagged={@is_flagged}>
     <CoralIcon kind={mark.kind}/>
     <span class="name">{mark.kind.label}</span>
     <small>"range {mark.kind.range}"</small>
     <strong>
       "to {depth_of(mark.row)} m"
       match @progress {
+        :open if @is_flagged => <Icon name={icons.flag_triangle_right}/>
         :open => <Icon name={icons.circle_dashed}/>
         :reached => <Icon name={icons.circle_check}/>
         :missed => <Icon name={icons.circle_x}/>
       }
     </strong>
     if @progress != :open { <span class="sr-only">{@progress.name}</span> }
+    if @is_flagged { <span class="sr-only">"out of reach"</span> }
   </li>
 }
 

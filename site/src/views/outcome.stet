@@ -11,7 +11,17 @@ pub view Advice() {
 fn advice() -> Text? {
   if play.notice is some(notice) { return wording_of(notice) }
   if play.game.moves.is_empty() { return "Pick an arrow, or swipe across the reef." }
-  if play.status == :playing { missed_mark() } else { none }
+  if play.status != :playing { return none }
+  if missed_mark() is some(missed) { return missed }
+  if play.flags.marks.first() is some(mark) {
+    return "{mark.kind.label} can't reach {depth_of(mark.row)} m in time."
+  }
+
+  if not play.flags.rocks.is_empty() {
+    return "{play.flags.rocks.size.with_noun("rock", "rocks")} can't be reached in time."
+  }
+
+  none
 }
 
 fn wording_of(notice: Notice) -> Text {
