@@ -128,6 +128,30 @@ test "a preview later in the game is of the reef as it stands" {
   expect buds(tab, rocks) == "P B F F F S S o"
 }
 
+// The column and the row of each flag. The marks' badges are in column 7.
+fn flags(tab: BrowserTab) -> List<(Int, Int)> {
+  var found = List<(Int, Int)>()
+  for row in 0..7 {
+    for column in 0..=7 {
+      TestColor { r, g, b, .. } = pixel(tab, F64(column), F64(row) - 0.2)
+      if (r, g, b) == (255, 106, 26) { found.push((column, row)) }
+    }
+  }
+
+  found
+}
+
+test "the lookout plants a flag on each rock and mark that's out of reach, until it's turned off" {
+  set_time_limit(120s)
+  tab = open_turtle()
+  tab.press("l")
+  send(tab, "left left left up")
+  expect flags(tab) == [(7, 0), (7, 2), (4, 5), (5, 5), (6, 6)]
+  tab.press("l")
+  wait(1s)
+  expect flags(tab) == []
+}
+
 test "a screen reader is told what the canvas shows" {
   tab = open_page("/?reef=3")
   send(tab, "left")
@@ -135,4 +159,16 @@ test "a screen reader is told what the canvas shows" {
     == "The reef, from left to right. At 1 m: water, brain coral, brain coral, water."
       + " At 2 m: bare rock, bare rock, staghorn, staghorn."
       + " At 3 m: water, bare rock, bare rock, water."
+}
+
+test "a screen reader is told which rocks and marks are out of reach" {
+  tab = open_page("/?reef=4")
+  tab.press("l")
+  send(tab, "up down down")
+  words = tab.name_of(css(".ocean"))
+  expect words.ends_with(
+    "At 4 m: bare rock out of reach, water, water, staghorn."
+      + " Brain coral's mark at 4 m is out of reach."
+  )
+  expect words.split_text("out of reach").list().size == 3
 }

@@ -115,7 +115,7 @@
 
 .tools :is(button, label) {
   display: grid;
-  grid-template-rows: 1.1rem auto;
+  grid-template: 1.1rem auto / auto;
   place-content: center;
   place-items: center;
   gap: 0.1rem;
@@ -128,4 +128,4 @@
 
 .tools svg { font-size: 1rem }
 .tools label { cursor: pointer }
-.tools input { margin: 0 }
+.tools input { grid-row: 1; margin: 0 }

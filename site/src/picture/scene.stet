@@ -3,9 +3,11 @@ import browser
 import math { tau }
 import ../rules/grid { Spot }
 import ../rules/larvae { Larva }
+import ../rules/lookout { Flags }
 import ../rules/puzzle { Mark }
 import ./corals { root_depth }
 import ./drifters { draw_flight, draw_specks }
+import ./flags { draw_flags }
 import ./forecast { draw_forecast }
 import ./gauge { draw_gauge, draw_mark }
 import ./layout { Layout }
@@ -17,7 +19,7 @@ import ./sprites { Sprites, variant_at }
 import ./wall { draw_grass, draw_wall }
 
 // `time` is in seconds, and stays at 0 for a still picture.
-pub data Scene { layout: Layout, motion: read Motion, marks: [Mark], forecast: [Larva], time: F64 }
+pub data Scene { layout: Layout, motion: read Motion, marks: [Mark], flags: read Flags, forecast: [Larva], time: F64 }
 
 pub fn Scene.draw(self, pen: Pen, edit sprites: Sprites) {
   reef = @motion.shown_reef()
@@ -37,6 +39,7 @@ pub fn Scene.draw(self, pen: Pen, edit sprites: Sprites) {
 
   draw_gauge(pen, @layout, @marks)
   for spot in reef.rocks() { @draw_tile(pen, edit sprites, spot) }
+  draw_flags(pen, @layout, @flags)
   for flight in @motion.flights { draw_flight(pen, @layout, flight) }
   if @motion.flights.is_empty() { draw_forecast(pen, @layout, edit sprites, @forecast, @time) }
 

@@ -5,6 +5,8 @@ import ../picture/motion { Motion }
 import ../picture/scene { Scene }
 import ../picture/sprites { Sprites }
 import ../play
+import ../rules/grid { Spot }
+import ../rules/lookout { Flags }
 import ../rules/puzzle { depth_of }
 import ../rules/reef { Cell, Reef }
 
@@ -12,16 +14,25 @@ pub view Ocean() {
   <canvas
     class="ocean"
     role="img"
-    aria-label={describe(play.reef)}
+    aria-label={describe(play.reef, play.flags)}
     on.mount={await animate(element)}
   ></canvas>
 }
 
 // The picture in words, for a screen reader.
-fn describe(reef: Reef) -> Text {
+fn describe(reef: Reef, flags: Flags) -> Text {
   var words = "The reef, from left to right."
   for row, cells in reef.rows {
-    words.add(" At {depth_of(row)} m: {cells.map(name_of).join(", ")}.")
+    names = List.filled_by(cells.size, column => {
+      is_flagged = flags.rocks.has(Spot { column, row })
+      name_of(cells[column]) + if is_flagged { " out of reach" } else { "" }
+    })
+
+    words.add(" At {depth_of(row)} m: {names.join(", ")}.")
+  }
+
+  for mark in flags.marks {
+    words.add(" {mark.kind.label}'s mark at {depth_of(mark.row)} m is out of reach.")
   }
 
   words
@@ -52,7 +63,7 @@ fn animate(canvas: HTMLCanvasElement) {
     pen.set_transform(density, 0, 0, density, 0, 0)
     sprites.fit(layout.tile * density)
     time = if is_still { 0.0 } else { now / 1000.0 }
-    scene = Scene { layout, motion, marks: play.game.puzzle.marks, forecast: play.forecast, time }
+    scene = Scene { layout, motion, marks: play.game.puzzle.marks, flags: play.flags, forecast: play.forecast, time }
     scene.draw(pen, edit sprites)
   }
 }
