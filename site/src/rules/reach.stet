@@ -1,15 +1,16 @@
 // What can still be done on a reef in the tides that are left. Like the solver, this tries every
 // sequence of currents, but it looks for many goals at once and keeps no way to them.
 import ./grid { Current, Spot }
-import ./puzzle { Mark }
+import ./puzzle { Mark, is_restored }
 import ./reef { Reef }
 
-pub type Goal = rock(Spot) | mark(Mark)
+pub type Goal = rock(Spot) | mark(Mark) | restoration(List<Mark>)
 
 pub fn Goal.is_met(self, reef: Reef) -> Bool {
   match self {
     :rock(spot) => reef.at(spot) != :bare
     :mark(mark) => mark.progress(reef) == :reached
+    :restoration(marks) => is_restored(reef, marks)
   }
 }
 
