@@ -12,7 +12,11 @@ pub fn open_page(address: Str) -> BrowserTab {
 
 // Clicks currents, as in "down left", and waits until the water is still.
 pub fn send(tab: BrowserTab, currents: Str) {
-  for current in currents.words() { tab.click("Current {current}") }
+  for current in currents.words() {
+    name = "Current {current}"
+    tab.click(if tab.is_visible(name) { name } else { "{name}, dead end" })
+  }
+
   wait(2s)
 }
 
@@ -39,4 +43,12 @@ pub fn previewed(tab: BrowserTab) -> Text {
     .map(current => current.name)
     .filter(name => tab.count(css(".{name}.aimed")) > 0)
     .join(" ")
+}
+
+// The names of the currents that show a cross, each of which a screen reader has to hear of too.
+pub fn crossed(tab: BrowserTab) -> Text {
+  names = Current.all.map(current => current.name)
+  seen = names.filter(name => tab.is_visible(css(".currents .{name} .cross")))
+  expect seen == names.filter(name => tab.is_visible("Current {name}, dead end"))
+  seen.join(" ")
 }

@@ -3,6 +3,7 @@ import router
 import storage
 import time
 import ./dive { Dive, first_unrestored, wild_reef_count }
+import ./rules/dead_ends { DeadEnds, dead_ends_met }
 import ./rules/game { Game }
 import ./rules/grid { Current }
 import ./rules/larvae { larvae_of }
@@ -15,12 +16,14 @@ import ./sound
 live saved = storage.slot("logbook", Logbook(), from_text: Logbook.read)
 pub live logbook = @saved.value
 
-live lookout = storage.slot("is_lookout_on", false, shows_notice: false)
+live lookout =
+  storage.slot("is_lookout_on", false, shows_notice: false, on.outside_change: note_dead_ends())
 pub live is_lookout_on = @lookout.value
 
 pub var dive = dive_at_address()
 pub var chart = @dive.chart()
 var session = Session(saved_games.open(@dive, @chart.puzzle))
+var found = DeadEnds(@chart.puzzle.marks, [])
 
 pub live game = @session.game
 pub live notice = @session.notice
@@ -29,6 +32,7 @@ pub live forecast = @session.forecast()
 pub live reef = @game.reef()
 pub live status = @game.status()
 pub live flags = flags_for(@game, @is_lookout_on)
+pub live crossed = Current.all.filter(current => @found.crosses(@game, current))
 
 // The outcome waits until the last larvae have landed.
 pub live is_over = @status != :playing and not run_tide.running
@@ -74,7 +78,18 @@ task reopen_on_waking {
 
 fn open_game() {
   @session = Session(saved_games.open(@dive, @chart.puzzle))
+  @found = DeadEnds(@chart.puzzle.marks, [])
   run_tide.stop()
+  note_dead_ends()
+}
+
+// The page's first game may open on a dead end too.
+task note_on_loading { note_dead_ends() }
+
+// This follows each change at once, so that a position counts however briefly the game stood there.
+fn note_dead_ends() {
+  met = dead_ends_met(@session, @flags)
+  @found.update(@game, met)
 }
 
 pub fn aim(input: Input, current: Current?) { @session.aim(input, current) }
@@ -83,6 +98,7 @@ pub fn send(current: Current) {
   larvae = larvae_of(@reef, current)
   if not @session.send(current) { return }
   saved_games.save(@dive, @game)
+  note_dead_ends()
   run_tide()
   sound.ring_tide(larvae)
   if @status == :restored { celebrate() }
@@ -90,6 +106,7 @@ pub fn send(current: Current) {
 
 fn celebrate() {
   sound.ring_restored()
+  if @game.puzzle.earns_pearl(@game.moves) { @found = DeadEnds(@chart.puzzle.marks, []) }
 
   // There's no end to the wild reefs, so they'd only fill the logbook.
   if @dive is not :wild(_) { write_in_logbook(@dive.id(), @game) }
@@ -103,9 +120,15 @@ action run_tide() {
   await sleep(1200ms)
 }
 
-pub fn ask_for_hint() { @session.ask_for_hint() }
+pub fn ask_for_hint() {
+  @session.ask_for_hint()
+  note_dead_ends()
+}
 
-pub fn toggle_lookout() { @lookout.set(not @is_lookout_on) }
+pub fn toggle_lookout() {
+  @lookout.set(not @is_lookout_on)
+  note_dead_ends()
+}
 
 pub fn undo() { take_back(it => it.undo()) }
 
@@ -116,4 +139,5 @@ fn take_back(change: fn(edit Session)) {
   has_moves = not @game.moves.is_empty()
   change(edit @session)
   if has_moves { saved_games.save_taken_back(@dive, @game) }
+  note_dead_ends()
 }

@@ -64,6 +64,7 @@
 .currents .right { grid-area: right }
 
 .currents button {
+  position: relative;
   height: 100%;
   padding-inline: 0;
   border: 1px solid rgb(160 240 245 / 0.45);
@@ -76,6 +77,24 @@
 
 .currents button:active { scale: 0.95 }
 .currents .aimed { filter: brightness(1.35) }
+.currents .crossed { border-style: dashed; background: #24374d; color: var(--soft-ink) }
+
+/* It's beside the arrow, and looks like the one that the canvas gives a missed mark. */
+.cross {
+  position: absolute;
+  top: 0.2rem;
+  right: 0.2rem;
+  display: grid;
+  place-items: center;
+  width: 1.3rem;
+  height: 1.3rem;
+  border-radius: 50%;
+  background: #e5383b;
+  color: white;
+  font-size: 1rem;
+}
+
+.cross svg { stroke-width: 3.5 }
 
 /* The outcome is as tall as the currents and the advice that it replaces, so that nothing jumps. */
 .advice {

@@ -33,18 +33,25 @@ pub view Tides() {
 pub view Currents() {
   <div class="currents" role="group" aria-label="Currents">
     for current in Current.all {
+      is_crossed = play.crossed.has(current)
       <button
         class={current.name}
-        aria-label="Current {current.name}"
+        aria-label="Current {current.name}{if is_crossed { ", dead end" } else { "" }}"
+        class.crossed={is_crossed}
         class.aimed={play.previewed == current}
         on.click={play.send(current)}
         on.pointermove={if not event.touch { play.aim(:pointer, current) }}
         on.pointerleave={play.aim(:pointer, none)}
       >
         <Arrow current={current}/>
+        if is_crossed { <Cross/> }
       </button>
     }
   </div>
+}
+
+view Cross() {
+  <span class="cross"><Icon name={icons.x}/></span>
 }
 
 pub view Tools() {
