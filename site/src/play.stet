@@ -10,6 +10,7 @@ import ./rules/larvae { larvae_of }
 import ./rules/logbook { Logbook }
 import ./rules/lookout { flags_for }
 import ./rules/session { Input, Session }
+import ./saved_dead_ends
 import ./saved_games
 import ./sound
 
@@ -23,7 +24,7 @@ pub live is_lookout_on = @lookout.value
 pub var dive = dive_at_address()
 pub var chart = @dive.chart()
 var session = Session(saved_games.open(@dive, @chart.puzzle))
-var found = DeadEnds(@chart.puzzle.marks, [])
+var found = saved_dead_ends.open(@dive, @chart.puzzle)
 
 pub live game = @session.game
 pub live notice = @session.notice
@@ -78,7 +79,7 @@ task reopen_on_waking {
 
 fn open_game() {
   @session = Session(saved_games.open(@dive, @chart.puzzle))
-  @found = DeadEnds(@chart.puzzle.marks, [])
+  @found = saved_dead_ends.open(@dive, @chart.puzzle)
   run_tide.stop()
   note_dead_ends()
 }
@@ -90,6 +91,7 @@ task note_on_loading { note_dead_ends() }
 fn note_dead_ends() {
   met = dead_ends_met(@session, @flags)
   @found.update(@game, met)
+  saved_dead_ends.add(@dive, met)
 }
 
 pub fn aim(input: Input, current: Current?) { @session.aim(input, current) }
@@ -106,7 +108,10 @@ pub fn send(current: Current) {
 
 fn celebrate() {
   sound.ring_restored()
-  if @game.puzzle.earns_pearl(@game.moves) { @found = DeadEnds(@chart.puzzle.marks, []) }
+  if @game.puzzle.earns_pearl(@game.moves) {
+    @found = DeadEnds(@chart.puzzle.marks, [])
+    saved_dead_ends.forget(@dive)
+  }
 
   // There's no end to the wild reefs, so they'd only fill the logbook.
   if @dive is not :wild(_) { write_in_logbook(@dive.id(), @game) }

@@ -4,22 +4,23 @@ import ./reef { Cell, Kind, Reef }
 
 // This is for sketches in the source, so it panics on a mistake.
 pub fn read(sketch: Str) -> Reef {
-  Reef { rows: sketch.lines().map(line => line.words().list().map(cell_of)) }
+  rows = sketch.lines().map(line => line.words().map(word => cell_of(word) else panic("unknown symbol")))
+  Reef { rows }
 }
 
 pub fn write(reef: Reef) -> Text {
   reef.rows.map(cells => cells.map(symbol_of).join(" ")).join("\n")
 }
 
-fn cell_of(symbol: Str) -> Cell {
+pub fn cell_of(symbol: Str) -> Cell? {
   match symbol {
     "." => :water
     "o" => :bare
-    else => :coral(Kind.all.first_where(kind => kind.letter == symbol) else panic("unknown symbol"))
+    else => :coral(try Kind.all.first_where(kind => kind.letter == symbol))
   }
 }
 
-fn symbol_of(cell: Cell) -> Text {
+pub fn symbol_of(cell: Cell) -> Text {
   match cell {
     :water => "."
     :bare => "o"

@@ -1,0 +1,100 @@
+// Which dead ends the browser keeps, and what a player finds on coming back to them.
+import test_tabs { BrowserTab }
+import ./helpers { advice, crossed, moves, open_page, outcome, send, tides_left }
+
+with test_tabs
+
+// Sends currents that lose the reef, and takes the last one back once a hint has said so.
+fn find_by_hint(tab: BrowserTab, currents: Str) {
+  send(tab, currents)
+  tab.click("Hint")
+  expect advice(tab) == "It can't be restored from here. Undo 1 tide."
+  tab.click("Undo")
+}
+
+test "what the lookout and a hint found on The Cathedral outlasts a reload" {
+  set_time_limit(120s)
+  tab = open_page("/?reef=24")
+  send(tab, "right")
+  tab.press("l")
+  expect advice(tab) == "Staghorn can't reach 1 m in time."
+  tab.click("Undo")
+  expect crossed(tab) == "right"
+  send(tab, "left")
+  expect advice(tab) == ""
+  tab.click("Undo")
+  expect crossed(tab) == "right"
+  find_by_hint(tab, "left")
+  tab.reload()
+  expect crossed(tab) == "left right" and tab.is_checked("Lookout")
+}
+
+test "dead ends outlast a win on the spare tide, and a pearl forgets that reef's alone" {
+  set_time_limit(120s)
+  tab = open_page("/?reef=3")
+  find_by_hint(tab, "down")
+  expect crossed(tab) == "down"
+  send(tab, "left down down left")
+  expect outcome(tab)[1] == "It took 4 tides. Do it in 3 for a pearl."
+  tab.reload()
+  expect crossed(tab) == "down"
+
+  others: List<Text> = ["dead-end/2027-03-01/1:o", "dead-end/30/1:o", "dead-end/wild-3/1:o"]
+  for key in others { tab.store(:local, key, "") }
+  send(tab, "left down left")
+  if each(true, false) { tab.reload() } else { tab.click("Restart") }
+  expect moves(tab) == "" and crossed(tab) == ""
+  expect tab.stored_keys(:local).filter(key => key.starts_with("dead-end/")) == others
+}
+
+test "two tabs both add to a reef's dead ends, and false or unreadable ones count for nothing" {
+  set_time_limit(120s)
+  (first, second) = (open_page("/?reef=3"), open_page("/?reef=3"))
+  send(first, "down")
+  find_by_hint(second, "left left")
+  first.click("Hint")
+  first.reload()
+  expect moves(first) == "left" and tides_left(first) == "3 tides left" and crossed(first) == "left"
+  first.click("Restart")
+  expect crossed(first) == "down"
+  second.click("Restart")
+  expect crossed(second) == ""
+
+  first.store(:local, "dead-end/3/3:.BB./ooSS/.oo.", "")
+  first.store(:local, "dead-end/3/sideways", "[")
+  first.reload()
+  expect crossed(first) == "down"
+}
+
+test "a dead end is saved under its reef's id, the tides left and the reef as it stands" {
+  tab = open_page("/?reef=3")
+  find_by_hint(tab, "down")
+  expect tab.stored_keys(:local) == ["dead-end/3/3:.oB./ooBS/.oo."]
+}
+
+test "a tab that's left open doesn't bring back what another's pearl forgot" {
+  set_time_limit(120s)
+  (idle, winner) = (open_page("/?reef=3"), open_page("/?reef=3"))
+  find_by_hint(idle, "down")
+  send(winner, "left down left")
+  find_by_hint(idle, "left left")
+  idle.reload()
+  expect crossed(idle) == "left"
+  idle.click("Restart")
+  expect crossed(idle) == ""
+}
+
+test "with no room to save, dead ends last while the reef stays open, and saved ones stay" {
+  set_time_limit(120s)
+  tab = open_page("/?reef=3")
+  find_by_hint(tab, "down")
+  tab.set_storage_full(true)
+  find_by_hint(tab, "left left")
+  tab.click("Restart")
+  send(tab, "left")
+  expect crossed(tab) == "left"
+  tab.reload()
+  expect crossed(tab) == "down"
+  send(tab, "left")
+  expect crossed(tab) == ""
+}
