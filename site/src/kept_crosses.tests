@@ -1,5 +1,5 @@
 // Which dead ends the browser keeps, and what a player finds on coming back to them.
-import test_tabs { BrowserTab }
+import test_tabs { BrowserTab, css }
 import ./helpers { advice, crossed, moves, open_page, outcome, send, tides_left }
 
 with test_tabs
@@ -97,4 +97,58 @@ test "with no room to save, dead ends last while the reef stays open, and saved 
   expect crossed(tab) == "down"
   send(tab, "left")
   expect crossed(tab) == ""
+}
+
+test "of the wild reefs, only the one that keeps its game keeps its dead ends" {
+  set_time_limit(120s)
+  tab = open_page("/?reef=3")
+  find_by_hint(tab, "down")
+  tab.visit("/?reef=wild-44")
+  tab.press("l")
+  send(tab, "down")
+  expect advice(tab) == "1 rock can't be reached in time." and tab.count(css(".flagged")) == 0
+  expect tab.name_of(css(".ocean")).contains("bare rock out of reach, water. At 2 m")
+  tab.click("Undo")
+  tab.visit("/?reef=wild-0")
+  tab.visit("/?reef=wild-44")
+  expect crossed(tab) == "down"
+
+  tab.visit("/?reef=wild-0")
+  send(tab, "left")
+  tab.visit("/?reef=wild-44")
+  expect crossed(tab) == ""
+  send(tab, "up")
+  tab.click("Undo")
+  tab.reload()
+  expect crossed(tab) == ""
+  tab.visit("/?reef=3")
+  expect crossed(tab) == "down"
+}
+
+test "a wild reef that's displaced saves no dead end, until a current is sent there again" {
+  set_time_limit(120s)
+  (earlier, later) = (open_page("/?reef=wild-44"), open_page("/?reef=wild-0"))
+  send(earlier, "down")
+  send(later, "left")
+  find_by_hint(earlier, "")
+  expect crossed(earlier) == "down" and earlier.stored_keys(:local) == ["game/wild"]
+  later.reload()
+  expect moves(later) == "left"
+
+  send(earlier, "up")
+  earlier.reload()
+  earlier.click("Undo")
+  expect crossed(earlier) == "down"
+}
+
+test "a stuck game is a dead end, and so is each position that leads only to it" {
+  set_time_limit(120s)
+  tab = open_page("/?reef=wild-44")
+  send(tab, "up left up down right")
+  tab.reload()
+  expect outcome(tab)[0] == "The reef can't spread"
+  tab.click("Undo")
+  expect crossed(tab) == "right" and advice(tab) == "Every current from here is a dead end."
+  tab.click("Undo")
+  expect crossed(tab) == "down" and advice(tab) == ""
 }

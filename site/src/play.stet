@@ -99,11 +99,19 @@ pub fn aim(input: Input, current: Current?) { @session.aim(input, current) }
 pub fn send(current: Current) {
   larvae = larvae_of(@reef, current)
   if not @session.send(current) { return }
-  saved_games.save(@dive, @game)
+  save_after_sending()
   note_dead_ends()
   run_tide()
   sound.ring_tide(larvae)
   if @status == :restored { celebrate() }
+}
+
+fn save_after_sending() {
+  keeper = saved_games.wild_keeper()
+  saved_games.save(@dive, @game)
+  if @dive is :wild(_) and saved_games.wild_keeper() != keeper {
+    saved_dead_ends.take_over_wild(@dive, @found)
+  }
 }
 
 fn celebrate() {

@@ -10,8 +10,10 @@ import ./rules/puzzle { Puzzle }
 data SavedGame { reef: Text, moves: List<Current> }
 SavedGame is Json { is_saved = true }
 
+const wild_key = "game/wild"
+
 fn key_of(dive: Dive) -> Text {
-  if dive is :wild(_) { "game/wild" } else { "game/{dive.id()}" }
+  if dive is :wild(_) { wild_key } else { "game/{dive.id()}" }
 }
 
 pub proof fn only_wild_reefs_share_a_key(one: Dive, other: Dive) {
@@ -68,7 +70,12 @@ pub fn save(dive: Dive, game: Game) {
 
 // Undo and Restart send no current, so they don't take the wild reefs' key from another of them.
 pub fn save_taken_back(dive: Dive, game: Game) {
-  held = decode(Storage.get(:local, key_of(dive)))
-  if dive is :wild(_) and held is some(saved) and saved.reef != dive.id() { return }
-  save(dive, game)
+  if not is_displaced(dive) { save(dive, game) }
+}
+
+// The id of the one wild reef that keeps its game.
+pub fn wild_keeper() -> Text? { decode(Storage.get(:local, wild_key))?.reef }
+
+pub fn is_displaced(dive: Dive) -> Bool {
+  dive is :wild(_) and wild_keeper() is some(id) and id != dive.id()
 }
