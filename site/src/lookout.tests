@@ -79,3 +79,10 @@ test "the switch is in the row that Hint is in, whatever the window" {
       and switch.x + switch.width <= F64(width)
   }
 }
+
+test "the help explains flags and crosses, and lists the lookout's key" {
+  tab = open_page("/")
+  tab.click("How to play")
+  for words in ["out of reach", "dead end"] { expect tab.has_text(css(".help p"), words) }
+  expect tab.has_text(css(".help dl"), "Lookout")
+}

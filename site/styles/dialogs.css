@@ -53,6 +53,7 @@
 .help { display: grid; grid-template-columns: 3fr 2fr; gap: 0 2.5rem; font-size: 0.925rem }
 .help h3 { margin: 1rem 0 0.3rem }
 .help p, .help ul { margin: 0 }
+.help p + p { margin-top: 0.4rem }
 .help ul { padding-left: 1.1rem }
 .help dl { margin-top: 1rem }
 .help .ranges { padding: 0; list-style: none }

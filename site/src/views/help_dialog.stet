@@ -22,6 +22,16 @@ pub view HelpDialog(on.close) {
         </ul>
         <h3>"How far they drift"</h3>
         <Ranges/>
+        <h3>"Flags and crosses"</h3>
+        <p>
+          "Turn on the Lookout, and it flags each rock or mark that's out of reach in the tides "
+          "left. It judges each alone, so a reef with no flag may still be past saving."
+        </p>
+        <p>
+          "A crossed arrow leads to a dead end that you've found, by a lost game, a missed mark, "
+          "a flag or a hint, or because every current from there is crossed. You can still send "
+          "it. Crosses last until you next earn that reef's pearl."
+        </p>
       </section>
       <section>
         <h3>"Controls"</h3>
