@@ -19,6 +19,7 @@ pub live logbook = @saved.value
 
 live lookout =
   storage.slot("is_lookout_on", false, shows_notice: false, on.outside_change: note_dead_ends())
+
 pub live is_lookout_on = @lookout.value
 
 pub var dive = dive_at_address()

@@ -1,5 +1,5 @@
-// Found dead ends, as the browser keeps them. Each is a key of its own, which holds nothing. So tabs
-// can add to them at the same moment, and one that can't be read costs no other.
+// Found dead ends, as the browser keeps them. Each is a key of its own, which holds nothing. So
+// tabs can add to them at the same moment, and one that can't be read costs no other.
 import ./dive { Dive }
 import ./rules/dead_ends { DeadEnds }
 import ./rules/position { Position }
@@ -24,7 +24,9 @@ pub fn add(dive: Dive, positions: [Position]) {
   if saved_games.is_displaced(dive) { return }
 
   // If there's no room, play goes on.
-  for position in positions { _ = Storage.set(:local, prefix_of(dive) + position.name(), "") }
+  for position in positions {
+    _ = Storage.set(:local, prefix_of(dive) + position.name(), "")
+  }
 }
 
 pub fn forget(dive: Dive) {

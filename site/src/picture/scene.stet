@@ -19,7 +19,14 @@ import ./sprites { Sprites, variant_at }
 import ./wall { draw_grass, draw_wall }
 
 // `time` is in seconds, and stays at 0 for a still picture.
-pub data Scene { layout: Layout, motion: read Motion, marks: [Mark], flags: read Flags, forecast: [Larva], time: F64 }
+pub data Scene {
+  layout: Layout,
+  motion: read Motion,
+  marks: [Mark],
+  flags: read Flags,
+  forecast: [Larva],
+  time: F64,
+}
 
 pub fn Scene.draw(self, pen: Pen, edit sprites: Sprites) {
   reef = @motion.shown_reef()

@@ -4,7 +4,8 @@ import ./reef { Cell, Kind, Reef }
 
 // This is for sketches in the source, so it panics on a mistake.
 pub fn read(sketch: Str) -> Reef {
-  rows = sketch.lines().map(line => line.words().map(word => cell_of(word) else panic("unknown symbol")))
+  rows =
+    sketch.lines().map(line => line.words().map(word => cell_of(word) else panic("unknown symbol")))
   Reef { rows }
 }
 

@@ -63,7 +63,15 @@ fn animate(canvas: HTMLCanvasElement) {
     pen.set_transform(density, 0, 0, density, 0, 0)
     sprites.fit(layout.tile * density)
     time = if is_still { 0.0 } else { now / 1000.0 }
-    scene = Scene { layout, motion, marks: play.game.puzzle.marks, flags: play.flags, forecast: play.forecast, time }
+    scene = Scene {
+      layout,
+      motion,
+      marks: play.game.puzzle.marks,
+      flags: play.flags,
+      forecast: play.forecast,
+      time,
+    }
+
     scene.draw(pen, edit sprites)
   }
 }
