@@ -1,11 +1,14 @@
 // The dead ends that a player has found on one reef, and the currents that lead to them.
 import ./game { Game }
-import ./grid { Current }
-import ./lookout { Flags }
+import ./grid { Current, Spot }
+import ./laws { only_bare_rock_ever_changes }
+import ./lookout { Flags, flagged_games_are_hopeless }
 import ./position { Position, position_after, position_of }
 import ./puzzle { Mark, is_restored }
-import ./reach { Goal, out_of_reach }
+import ./reach { Goal, eluding_goals_are_out_of_reach, out_of_reach }
+import ./reef { Reef }
 import ./session { Session }
+import ./solver { is_hopeless }
 
 pub type DeadEnds {
   pub readonly marks: List<Mark>,
@@ -24,14 +27,53 @@ pub type DeadEnds {
 spec fn is_found(position: Position, noted: Set<Position>, marks: [Mark]) -> Bool {
   decreases position.tides_left
 
-  is_met = noted.has(position)
-    and Goal.restoration(marks).is_out_of_reach(position.reef, position.tides_left)
+  is_met = noted.has(position) and is_hopeless(position.reef, marks, position.tides_left)
   has_a_way_on = any current: Current { position.after(current) is not none }
   all_ways_end = every current: Current {
     if position.after(current) is some(next) { is_found(next, noted, marks) }
   }
 
   is_met or (has_a_way_on and all_ways_end)
+}
+
+// Whatever was noted, the reef can't be restored in time from a position that's found.
+proof fn found_is_hopeless(position: Position, noted: Set<Position>, marks: [Mark]) {
+  require is_found(position, noted, marks)
+  claim is_hopeless(position.reef, marks, position.tides_left)
+  decreases position.tides_left
+
+  if not is_hopeless(position.reef, marks, position.tides_left) {
+    prove every current: Current {
+      if position.after(current) is some(next) { is_hopeless(next.reef, marks, next.tides_left) }
+    } by {
+      if position.after(current) is some(next) { found_is_hopeless(next, noted, marks) }
+    }
+
+    prove not position.reef.is_covered()
+    eluding_goals_are_out_of_reach(Goal.restoration(marks), position.reef, position.tides_left)
+  }
+}
+
+// Noting more never loses a dead end.
+proof fn found_stays_found(
+  position: Position,
+  noted: Set<Position>,
+  more: Set<Position>,
+  marks: [Mark],
+) {
+  require is_found(position, noted, marks) and every known in noted { more.has(known) }
+  claim is_found(position, more, marks)
+  decreases position.tides_left
+
+  prove every current: Current {
+    if position.after(current) is some(next) and is_found(next, noted, marks) {
+      is_found(next, more, marks)
+    }
+  } by {
+    if position.after(current) is some(next) and is_found(next, noted, marks) {
+      found_stays_found(next, noted, more, marks)
+    }
+  }
 }
 
 pub fn DeadEnds.new(marks: [Mark], saved: [Position]) -> DeadEnds {
@@ -43,14 +85,32 @@ pub fn DeadEnds.new(marks: [Mark], saved: [Position]) -> DeadEnds {
 
 // Notes what the player has just met, and brings the crosses up to date for where the game stands.
 pub fn DeadEnds.update(edit self, game: Game, met: [Position]) {
+  require game.puzzle.marks == @marks
   claim @marks == old @marks
   claim every position: Position {
     @noted.has(position) == ((old @noted).has(position) or met.has(position))
   }
 
+  // An arrow is crossed just when its current would be accepted and leads to a found dead end.
+  claim every current: Current {
+    @crosses(game, current)
+      == (position_of(game).after(current) is some(next) and is_found(next, @noted, @marks))
+  }
+
   @noted.extend(met)
+  prove every known in @confirmed { is_found(known, @noted, @marks) } by {
+    found_stays_found(known, old @noted, @noted, @marks)
+  }
+
   here = position_of(game)
-  for current in Current.all {
+  for tried, current in Current.all {
+    invariant every known in @confirmed { is_found(known, @noted, @marks) }
+    invariant every earlier in Current.all[..tried] {
+      if here.after(earlier) is some(next) and is_found(next, @noted, @marks) {
+        @confirmed.has(next)
+      }
+    }
+
     if here.after(current) is some(next) { _ = confirm(next, @noted, @marks, edit @confirmed) }
   }
 }
@@ -61,6 +121,11 @@ fn confirm(
   marks: [Mark],
   edit confirmed: Set<Position>,
 ) -> Bool {
+  proved require every known in confirmed { is_found(known, noted, marks) }
+  claim result == is_found(position, noted, marks) and result == confirmed.has(position)
+  claim every known in confirmed { is_found(known, noted, marks) }
+  claim every known in old confirmed { confirmed.has(known) }
+
   if confirmed.has(position) { return true }
   is_met = noted.has(position)
     and not out_of_reach([:restoration(copy marks)], position.reef, position.tides_left).is_empty()
@@ -93,11 +158,33 @@ pub fn DeadEnds.crosses(self, game: Game, current: Current) -> Bool {
 
   claim if result { game.accepts(current) }
 
-  position_of(game).after(current) is some(next) and @confirmed.has(next)
+  next = position_of(game).after(current) else return false
+  if not @confirmed.has(next) { return false }
+  proof found_is_hopeless(next, @noted, @marks)
+  true
 }
 
 // The dead ends that the player meets as things stand.
 pub fn dead_ends_met(session: Session, flags: Flags) -> List<Position> {
+  spec here = session.game
+  spec is_seen = here.status() is (:misplaced | :out_of_tides | :stuck)
+    or (any mark in here.puzzle.marks { mark.progress(here.reef()) == :missed })
+    or flags.rocks.size + flags.marks.size > 0
+  claim if session.notice is some(:hint(:undo(tides))) {
+    result.size == tides and every undone in 0..tides {
+      result[undone] == position_after(here, here.moves.size - undone)
+    }
+  } else {
+    result == if is_seen { [position_of(here)] } else { [] }
+  }
+
+  // They really are dead ends, so the search that each has to pass never turns one away.
+  claim if flags.is_empty() or flags.are_true_of(here) {
+    every position in result {
+      is_hopeless(position.reef, here.puzzle.marks, position.tides_left)
+    }
+  }
+
   game = session.game
   if session.notice is some(:hint(:undo(tides))) {
     return List.filled_by(tides, undone => position_after(game, game.moves.size - undone))
@@ -105,5 +192,47 @@ pub fn dead_ends_met(session: Session, flags: Flags) -> List<Position> {
 
   is_lost = game.status() is not (:playing | :restored)
   has_missed = game.puzzle.marks.any(mark => mark.progress(game.reef()) == :missed)
+  prove if is_lost or has_missed {
+    is_hopeless(game.reef(), game.puzzle.marks, game.tides_left())
+  } by {
+    if game.puzzle.marks.first_where(mark => mark.progress(game.reef()) == :missed) is some(mark) {
+      missed_marks_are_hopeless(game.reef(), game.puzzle.marks, mark, game.tides_left())
+    } else {
+      lost_games_are_hopeless(game)
+    }
+  }
+
+  prove if flags.are_true_of(game) and not flags.is_empty() {
+    is_hopeless(game.reef(), game.puzzle.marks, game.tides_left())
+  } by {
+    flagged_games_are_hopeless(flags, game)
+  }
+
   if is_lost or has_missed or not flags.is_empty() { [position_of(game)] } else { [] }
+}
+
+proof fn lost_games_are_hopeless(game: Game) {
+  require game.status() is not (:playing | :restored)
+  claim is_hopeless(game.reef(), game.puzzle.marks, game.tides_left())
+
+  prove every current: Current { position_of(game).after(current) is none }
+
+  eluding_goals_are_out_of_reach(
+    Goal.restoration(game.puzzle.marks),
+    game.reef(),
+    game.tides_left(),
+  )
+}
+
+proof fn missed_marks_are_hopeless(reef: Reef, marks: [Mark], mark: Mark, tides: Int) {
+  require marks.has(mark) and mark.progress(reef) == :missed
+  claim is_hopeless(reef, marks, tides)
+
+  prove every currents: List<Current> { mark.progress(reef.after_all(currents)) != :reached } by {
+    prove every column: Int {
+      reef.after_all(currents).at(Spot { column, row: mark.row }) != :coral(mark.kind)
+    } by {
+      only_bare_rock_ever_changes(reef, currents, Spot { column, row: mark.row })
+    }
+  }
 }

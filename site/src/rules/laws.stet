@@ -66,6 +66,16 @@ pub proof fn corals_last(reef: Reef, currents: [Current], spot: Spot) {
   if currents.size > 0 { corals_last(reef.after(currents[0]), currents[1..], spot) }
 }
 
+// And water stays water.
+pub proof fn only_bare_rock_ever_changes(reef: Reef, currents: [Current], spot: Spot) {
+  require reef.at(spot) != :bare
+  claim reef.after_all(currents).at(spot) == reef.at(spot)
+
+  if currents.size > 0 {
+    only_bare_rock_ever_changes(reef.after(currents[0]), currents[1..], spot)
+  }
+}
+
 // The reef after one more move is the reef before it, after that one tide.
 pub proof fn one_tide_for_each_move(reef: Reef, moves: [Current], current: Current) {
   require moves.size < Size.max_items()

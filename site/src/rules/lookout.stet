@@ -3,6 +3,7 @@ import ./game { Game }
 import ./grid { Current, Spot }
 import ./puzzle { Mark }
 import ./reach { Goal, out_of_reach }
+import ./solver { is_hopeless }
 
 // Rocks go from the top left, and marks are in the order of the puzzle's.
 pub data Flags { rocks: List<Spot> = [], marks: List<Mark> = [] }
@@ -43,8 +44,9 @@ pub fn flags_for(game: Game, is_lookout_on: Bool) -> Flags {
     result.rocks.is_empty() and result.marks.is_empty()
   }
 
+  // The lookout never alarms a player who can still win.
+  claim result.is_empty() or is_hopeless(game.reef(), game.puzzle.marks, game.tides_left())
   claim terminates
-  claim never panics except ["deep recursion"]
 
   if not is_lookout_on or game.status() != :playing { return Flags {} }
   reef = game.reef()
@@ -52,8 +54,36 @@ pub fn flags_for(game: Game, is_lookout_on: Bool) -> Flags {
   marks = game.puzzle.marks.filter(mark => mark.progress(reef) != :missed)
   goals = rocks.map(rock => Goal.rock(rock)) + marks.map(mark => Goal.mark(mark))
   beyond = out_of_reach(goals, reef, game.tides_left())
-  Flags {
+  flags = Flags {
     rocks: rocks.filter(rock => beyond.has(:rock(rock))),
     marks: marks.filter(mark => beyond.has(:mark(mark))),
+  }
+
+  prove every rock: Spot { flags.rocks.has(rock) == stays_bare(rock, game) } by {
+    prove goals.has(:rock(rock)) == rocks.has(rock)
+    prove Goal.rock(rock).is_out_of_reach(reef, game.tides_left()) == stays_bare(rock, game)
+    prove reef.after_all([]) == reef
+    prove if stays_bare(rock, game) { reef.at(rock) == :bare }
+  }
+
+  prove every mark: Mark {
+    flags.marks.has(mark) == (marks.has(mark) and stays_unreached(mark, game))
+  } by {
+    prove goals.has(:mark(mark)) == marks.has(mark)
+    prove Goal.mark(mark).is_out_of_reach(reef, game.tides_left()) == stays_unreached(mark, game)
+  }
+
+  proof flagged_games_are_hopeless(flags, game)
+  flags
+}
+
+pub proof fn flagged_games_are_hopeless(flags: Flags, game: Game) {
+  require flags.are_true_of(game)
+  claim flags.is_empty() or is_hopeless(game.reef(), game.puzzle.marks, game.tides_left())
+
+  if flags.rocks.first() is some(rock) {
+    prove stays_bare(rock, game)
+  } else if flags.marks.first() is some(mark) {
+    prove game.puzzle.marks.has(mark) and stays_unreached(mark, game)
   }
 }

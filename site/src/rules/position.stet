@@ -25,6 +25,9 @@ pub fn Position.after(self, current: Current) -> Position? {
 
 pub proof fn positions_accept_what_games_do(game: Game, current: Current) {
   claim (position_of(game).after(current) is not none) == game.accepts(current)
+  claim if position_of(game).after(current) is some(next) {
+    next.reef == game.reef().after(current) and next.tides_left == game.tides_left() - 1
+  }
 }
 
 // The tides left and then the rows, as in "3:.BB./ooSS/.oo.". Players have these saved, so the
