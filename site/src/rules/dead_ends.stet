@@ -2,7 +2,7 @@
 import ./game { Game }
 import ./grid { Current, Spot }
 import ./laws { only_bare_rock_ever_changes }
-import ./lookout { Flags, flagged_games_are_hopeless }
+import ./lookout { Flags }
 import ./position { Position, position_after, position_of }
 import ./puzzle { Mark, is_restored }
 import ./reach { Goal, eluding_goals_are_out_of_reach, out_of_reach }
@@ -49,7 +49,6 @@ proof fn found_is_hopeless(position: Position, noted: Set<Position>, marks: [Mar
       if position.after(current) is some(next) { found_is_hopeless(next, noted, marks) }
     }
 
-    prove not position.reef.is_covered()
     eluding_goals_are_out_of_reach(Goal.restoration(marks), position.reef, position.tides_left)
   }
 }
@@ -204,8 +203,6 @@ pub fn dead_ends_met(session: Session, flags: Flags) -> List<Position> {
 
   prove if flags.are_true_of(game) and not flags.is_empty() {
     is_hopeless(game.reef(), game.puzzle.marks, game.tides_left())
-  } by {
-    flagged_games_are_hopeless(flags, game)
   }
 
   if is_lost or has_missed or not flags.is_empty() { [position_of(game)] } else { [] }

@@ -61,29 +61,12 @@ pub fn flags_for(game: Game, is_lookout_on: Bool) -> Flags {
 
   prove every rock: Spot { flags.rocks.has(rock) == stays_bare(rock, game) } by {
     prove goals.has(:rock(rock)) == rocks.has(rock)
-    prove Goal.rock(rock).is_out_of_reach(reef, game.tides_left()) == stays_bare(rock, game)
     prove reef.after_all([]) == reef
-    prove if stays_bare(rock, game) { reef.at(rock) == :bare }
   }
 
   prove every mark: Mark {
     flags.marks.has(mark) == (marks.has(mark) and stays_unreached(mark, game))
-  } by {
-    prove goals.has(:mark(mark)) == marks.has(mark)
-    prove Goal.mark(mark).is_out_of_reach(reef, game.tides_left()) == stays_unreached(mark, game)
   }
 
-  proof flagged_games_are_hopeless(flags, game)
   flags
-}
-
-pub proof fn flagged_games_are_hopeless(flags: Flags, game: Game) {
-  require flags.are_true_of(game)
-  claim flags.is_empty() or is_hopeless(game.reef(), game.puzzle.marks, game.tides_left())
-
-  if flags.rocks.first() is some(rock) {
-    prove stays_bare(rock, game)
-  } else if flags.marks.first() is some(mark) {
-    prove game.puzzle.marks.has(mark) and stays_unreached(mark, game)
-  }
 }

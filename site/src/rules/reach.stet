@@ -69,7 +69,6 @@ proof fn one_tide_at_a_time(goal: Goal, reef: Reef, tides: Int) {
     == (not goal.is_met(reef) and goal.eludes(Current.all, reef, tides))
 
   if goal.is_out_of_reach(reef, tides) {
-    prove not goal.is_met(reef.after_all([]))
     prove every current: Current {
       if tides > 0 { goal.is_out_of_reach(reef.after(current), tides - 1) }
     } by {
