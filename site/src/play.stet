@@ -3,7 +3,8 @@ import router
 import storage
 import time
 import ./dive { Dive, first_unrestored, wild_reef_count }
-import ./rules/dead_ends { DeadEnds, dead_ends_met }
+import ./rules/dead_ends { DeadEnds }
+import ./rules/findings { dead_ends_met }
 import ./rules/game { Game }
 import ./rules/grid { Current }
 import ./rules/larvae { larvae_of }

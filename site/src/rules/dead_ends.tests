@@ -1,8 +1,10 @@
 import random
 import ../atlas/atlas { charts }
-import ./lookout { flags_for }
+import ./findings { dead_ends_met }
+import ./lookout { Flags, flags_for }
 import ./puzzle { Puzzle }
 import ./reef { Reef }
+import ./session { Session }
 
 fn position(puzzle: Puzzle, moves: [Current]) -> Position {
   Position { reef: puzzle.start.after_all(moves), tides_left: puzzle.tide_limit() - moves.size }
