@@ -1,6 +1,9 @@
 // Which dead ends the browser keeps, and what a player finds on coming back to them.
-import test_tabs { BrowserTab, css }
+import test_tabs { BrowserTab, css, open_blank_tab }
+import ./atlas/atlas { charts }
 import ./helpers { advice, crossed, moves, open_page, outcome, send, tides_left }
+import ./rules/grid { Current }
+import ./rules/position { Position }
 
 with test_tabs
 
@@ -151,4 +154,34 @@ test "a stuck game is a dead end, and so is each position that leads only to it"
   expect crossed(tab) == "right" and advice(tab) == "Every current from here is a dead end."
   tab.click("Undo")
   expect crossed(tab) == "down" and advice(tab) == ""
+}
+
+// Each position where a game that gets here can end, whether it's won or lost.
+fn endings(here: Position) -> List<Position> {
+  onward = Current.all.filter_map(current => here.after(current))
+  if onward.is_empty() { [here] } else { onward.flat_map(endings) }
+}
+
+// The test's tabs are too slow to store The Cathedral's thousands, which dead_ends.tests tries.
+test "with every ending of a reef saved, even its wins, the lookout and hints lead to its pearl" {
+  set_time_limit(120s)
+  tab = open_blank_tab()
+  for position in Set.of(endings(Position { reef: charts[3].puzzle.start, tides_left: 5 })) {
+    tab.store(:local, "dead-end/4/{position.name()}", "")
+  }
+
+  tab.set_frame_rate(5)
+  tab.visit("/?reef=4")
+  tab.press("l")
+  send(tab, "up")
+  expect crossed(tab) == "down right"
+  tab.click("Undo")
+  for _ in 0..4 {
+    tab.click("Hint")
+    tab.click(css(".aimed:not(.crossed)"))
+  }
+
+  send(tab, "")
+  expect outcome(tab) == ["Reef restored", "A pearl, for taking only 4 tides."]
+  expect tab.stored_keys(:local) == ["is_lookout_on", "logbook"]
 }
