@@ -114,9 +114,10 @@ Dead ends:
   does. The ranges themselves, and which way each current runs, are only tested.
 - **Games.** A reef counts as restored just when no rock is bare and each kind has a coral at its
   marked depth. A mark counts as missed just when its row has neither that kind nor a bare rock. A
-  game starts on its puzzle's reef, and each move is one tide on the reef as it stood. It takes at
-  most one more tide than the puzzle's solution, and using that one costs the pearl. Undo takes back
-  the last tide, and Restart takes back all. That every kind on a reef has a mark is only tested.
+  game is stuck just when tides and bare rocks remain but no current would settle one. A game starts
+  on its puzzle's reef, and each move is one tide on the reef as it stood. It takes at most one more
+  tide than the puzzle's solution, and using that one costs the pearl. Undo takes back the last
+  tide, and Restart takes back all. That every kind on a reef has a mark is only tested.
 - **Solutions.** A game accepts each current of its puzzle's solution, and they end in a pearl. That
   rests on the check of rule 6, below.
 - **Hints.** There's one for any reef that isn't restored yet. A current that it names is one that
@@ -131,6 +132,19 @@ Dead ends:
 - **Previews.** The larvae that a preview expects to settle are just the corals that the tide would
   add to the reef as it stands, by rock and by color. Drawing them is only tested, and so are the
   larvae that don't settle.
+- **The lookout.** While it's on and the game is being played, the flags are just the rocks and the
+  unmissed marks that no sequence of currents reaches in the tides left. Otherwise there are none.
+  Nothing is ever flagged in a game that can still be won. Drawing the flags, counting them, their
+  order and the advice are only tested.
+- **Dead ends.** A crossed current is one that the game accepts, and no sequence that begins with it
+  restores the reef in time, whatever was saved. That's because each noted dead end is searched
+  before it counts. A lost game, a missed mark, a flag and a hint to undo note the positions that
+  the rules name, nothing else is noted, and none of those fails that search. Once they're noted, an
+  arrow is crossed just when it leads to a found dead end, counting those that lead only to others.
+  That the page notes them after every change, and what a pearl forgets, are only tested.
+- **Saved dead ends.** Saving or forgetting them writes only keys that begin with "dead-end/", so
+  never a game or the logbook, and reading them writes nothing. That they read back, on their own
+  reef alone, and which wild reef keeps them, are only tested.
 - **The logbook.** A win is logged just as it was played, unless there's a shorter one, so a newly
   logged way restores its game's reef in time. No other reef's way changes, and a lost game isn't
   logged. That the page logs a game under the right reef, and leaves out wild ones, is only tested.
@@ -149,8 +163,9 @@ Dead ends:
   experimental model of a page. That turning it off hushes the chimes under way is only tested.
 
 The rules that play a current, work out a preview and find a hint always finish, and can't panic
-unless the stack runs out. Reading an id can't panic either. The other proofs are about calls that
-return, and none is about what's drawn.
+unless the stack runs out. Reading an id or a saved dead end can't panic either, and the lookout's
+search always finishes. The other proofs are about calls that return, and none is about what's
+drawn.
 
 ## What's checked as it runs
 
@@ -167,23 +182,30 @@ return, and none is about what's drawn.
   pins the 24 charted reefs, 35 wild ones and 9 daily ones. One wild and one daily reef are also
   played in the browser. They use only the calls of `random` that Stet promises to keep the same.
 - That one bad entry costs the logbook no other. It's tried with generated names and JSON.
+- That flags and crosses change nothing else. The game, its hints and its pearl are worked out by
+  code that's given neither, and a test plays to a pearl with both.
+- The flags and the crosses are also compared with slow, plain tellings of their rules, in generated
+  games.
 - The page: its figures and messages, the colors on the canvas, keys, swipes and interrupted
   gestures, Back and reloads, what's saved, several tabs, full storage, and small windows.
 
 The look of the animation isn't tested. The chimes are tested on a fake speaker, so no test hears
 what speaker.stet really plays. The tests' tabs have no back/forward cache, so a page that Back wakes
-from it was only tried by hand.
+from it was only tried by hand. Speed was only measured by hand, in Chromium on a desktop. With
+thousands of dead ends saved, The Cathedral opens in about 0.25 s and a move takes at most about
+60 ms, or 140 ms for the one that earns its pearl.
 
 ## The code
 
 | In site/src | What it has |
 |-|-|
-| rules/ | Tides, puzzles, games, hints, previews, the generator and the logbook, with no vars or views |
+| rules/ | Tides, puzzles, games, hints, previews, flags, dead ends, the generator and the logbook, with no vars or views |
 | atlas/ | The charted reefs, as sketches |
 | picture/ | The drawings, and motion.stet, which trails the game so that it can be animated |
 | views/ | The canvas, the panel and the dialogs |
 | play.stet | The page's state, and all that a player can do to it |
 | saved_games.stet | Games under way, which the browser keeps under "game/" and the reef's id, or "game/wild" |
+| saved_dead_ends.stet | Found dead ends, each kept as a key: "dead-end/", the reef's id, "/" and the position |
 
 It uses Stet's look, icons, dialogs, tooltips and shortcuts. It leaves out three parts that might
 have fitted. extra/undo keeps old values, where a game is only a list of moves to shorten.
