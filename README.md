@@ -139,7 +139,7 @@ Dead ends:
 - **Dead ends.** A crossed current is one that the game accepts, and no sequence that begins with it
   restores the reef in time, whatever was saved. That's because each noted dead end is searched
   before it counts. A lost game, a missed mark, a flag and a hint to undo note the positions that
-  the rules name, nothing else is noted, and none of those fails that search. Once they're noted, an
+  the rules name, play notes no others, and none of those fails that search. Once they're noted, an
   arrow is crossed just when it leads to a found dead end, counting those that lead only to others.
   That the page notes them after every change, and what a pearl forgets, are only tested.
 - **Saved dead ends.** Saving or forgetting them writes only keys that begin with "dead-end/", so

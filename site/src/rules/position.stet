@@ -12,6 +12,9 @@ pub fn position_of(game: Game) -> Position {
 
 // Where the game stood after this many of its moves.
 pub fn position_after(game: Game, kept: Int) -> Position {
+  claim result.reef == game.puzzle.start.after_all(game.moves[..kept])
+  claim result.tides_left == game.tides_left() + game.moves.size - kept
+
   reef = game.puzzle.start.after_all(game.moves[..kept])
   Position { reef, tides_left: game.puzzle.tide_limit() - kept }
 }
