@@ -30,7 +30,7 @@ pub view HelpDialog(on.close) {
         <p>
           "A crossed arrow leads to a dead end that you've found, by a lost game, a missed mark, "
           "a flag or a hint, or because every current from there is crossed. You can still send "
-          "it. Crosses last until you next earn that reef's pearl."
+          "it. Earning a reef's pearl clears its crosses."
         </p>
       </section>
       <section>
