@@ -75,6 +75,17 @@ test "a dead end is saved under its reef's id, the tides left and the reef as it
   expect tab.stored_keys(:local) == ["dead-end/3/3:.oB./ooBS/.oo."]
 }
 
+test "each day's reef keeps its own dead ends" {
+  set_time_limit(120s)
+  tab = open_page("/?reef=2028-02-29")
+  find_by_hint(tab, "right")
+  tab.click("Reefs")
+  tab.click("Today's reef")
+  expect crossed(tab) == ""
+  tab.back()
+  expect crossed(tab) == "right"
+}
+
 test "a tab that's left open doesn't bring back what another's pearl forgot" {
   set_time_limit(120s)
   (idle, winner) = (open_page("/?reef=3"), open_page("/?reef=3"))

@@ -26,6 +26,7 @@ test "the first flagged mark is named, and each is flagged in the goals" {
   expect flagged_goals(tab) == ["Staghorn", "Sea fan"]
   expect tab.texts(css(".goal .sr-only")) == ["out of reach", "out of reach"]
   expect advice(tab) == "Staghorn can't reach 1 m in time."
+  expect not tab.name_of(css(".ocean")).contains("rock out of reach")
   tab.press("l")
   expect flagged_goals(tab) == [] and advice(tab) == ""
 }
