@@ -8,6 +8,7 @@ There are 24 charted reefs, a daily reef, and wild ones that you can share by th
 
 - **To send a current,** click an arrow, press an arrow key, or swipe across the reef.
 - **To preview one,** point at its arrow, hold your swipe, or hold Shift with the key.
+- **To take a spent tide out,** press it twice in the row of tides, or press its number twice.
 - **Z** undoes, **R** restarts, **H** gives a hint and **L** works the lookout. Your best ways are
   kept in the browser, and so are your games under way and the dead ends that you've found.
 
@@ -71,6 +72,24 @@ A game under way:
   daily reef. Where two play one reef, the latest change is kept.
 - If there's no room to save a game, play goes on with no notice, and the reef next opens as it was
   last saved.
+
+Taking out a tide:
+
+- The reef is always just what the tides in the row make of the starting reef.
+- Pressing a spent tide picks it, and pressing it again takes it out. Pressing another spent tide
+  picks that one instead, and an unspent one does nothing. A press is a click, a tap, the tide's
+  number counting from 1, or Enter or Space once Tab has reached it. A held key counts once.
+- Escape, any change to the game, or opening a reef drops the pick, even if it's the reef that's
+  already open. A hint, a preview, the lookout and a refused current leave it, and so does an Escape
+  that closes a dialog. A pick changes nothing else, and isn't saved.
+- The later currents move up in their order, and the reef becomes what it would have been had that
+  one never been sent. So a later current that would now settle nothing is refused, as it would have
+  been then. It leaves the row too, and costs no tide.
+- It works during play, after a loss and after a win. It's free, clears any hint or preview, and is
+  saved just as Undo is. Undo then takes back the last tide in the row, and doesn't bring it back.
+- If what's left restores the reef, that's a win like any other. A win or a loss shows at once,
+  since no larvae are sent. Taking out a tide never makes a logbook record worse.
+- For finding dead ends, the game stands only where it ends up.
 
 The lookout:
 
