@@ -102,6 +102,16 @@ pub fn Game.restart(edit self) {
   @moves.clear()
 }
 
+// Makes the game what it would have been if the move at this index had never been sent. The later
+// currents are sent again, so one that would now settle nothing is refused, and costs no tide.
+pub fn Game.take_out(edit self, tide: Int) {
+  require 0 <= tide < @moves.size
+
+  later = copy @moves[tide + 1..]
+  @moves.truncate(tide)
+  for current in later { _ = @play(current) }
+}
+
 // A player who has kept to the puzzle's solution can send its next current, and wins at its end.
 pub proof fn solutions_can_be_played(game: Game) {
   require game.moves.size <= game.puzzle.par()
