@@ -1,5 +1,5 @@
-// A game, with the advice and the preview that go with it. They're kept in one value so that no
-// handler can change the reef and leave them behind.
+// A game, with the advice, the preview and the pick that go with it. They're kept in one value so
+// that no handler can change the reef and leave them behind.
 import ./game { Game }
 import ./grid { Current }
 import ./hint { Hint, hint_for }
@@ -16,6 +16,9 @@ pub type Session {
   pub readonly game: Game,
   pub readonly notice: Notice? = none,
 
+  // The index of the move that one more press would take out.
+  pub readonly picked: Int? = none,
+
   // The player's own previews that are under way, with the latest last.
   aims: List<Aim> = [],
 }
@@ -25,8 +28,10 @@ pub type Session {
     some(:hint(hint)) => hint.is_true_of(@game)
     none => true
   }
+  // Only a spent tide is ever picked.
+  claim if @picked is some(tide) { 0 <= tide < @game.moves.size }
 
-spec fn Session.is_clear(self) -> Bool { @notice is none and @aims.is_empty() }
+spec fn Session.is_clear(self) -> Bool { @notice is none and @aims.is_empty() and @picked is none }
 
 pub fn Session.new(take game: Game) -> Session {
   claim result.game == game and result.is_clear()
@@ -123,3 +128,19 @@ pub fn Session.restart(edit self) {
   @game.restart()
   self = Session { game: @game }
 }
+
+// Picks the spent tide at this index, or takes it out if it's picked already, and then returns
+// true.
+pub fn Session.press_tide(edit self, tide: Int) -> Bool {
+  if not (0 <= tide < @game.moves.size) { return false }
+  if @picked != tide {
+    @picked = tide
+    return false
+  }
+
+  @game.take_out(tide)
+  self = Session { game: @game }
+  true
+}
+
+pub fn Session.drop_pick(edit self) { @picked = none }

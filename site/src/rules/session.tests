@@ -1,19 +1,25 @@
 import ../atlas/atlas
 
-type Step = send(Current) | aim(Input, Current?) | hint | undo | restart
+type Tide = Int where -1 <= it <= 4
+type Step = send(Current) | aim(Input, Current?) | hint | undo | restart | press(Tide) | drop_pick
 type Steps = List<Step> where it.size <= 12
+
+fn perform(edit session: Session, step: Step) {
+  match step {
+    :send(current) => _ = session.send(current)
+    :aim(input, current) => session.aim(input, current)
+    :hint => session.ask_for_hint()
+    :undo => session.undo()
+    :restart => session.restart()
+    :press(tide) => _ = session.press_tide(tide)
+    :drop_pick => session.drop_pick()
+  }
+}
 
 test "the advice and the preview are about the reef as it stands, after any steps" (steps: Steps) {
   var session = Session(Game(atlas.charts[2].puzzle))
   for step in steps {
-    match step {
-      :send(current) => _ = session.send(current)
-      :aim(input, current) => session.aim(input, current)
-      :hint => session.ask_for_hint()
-      :undo => session.undo()
-      :restart => session.restart()
-    }
-
+    perform(edit session, step)
     reef = session.game.reef()
     if session.notice is some(:hint(hint)) { expect hint_for(session.game) == some(hint) }
     if session.notice is some(:wasted(current)) { expect reef.after(current) == reef }
@@ -28,4 +34,36 @@ test "the advice and the preview are about the reef as it stands, after any step
     if session.previewed() is some(current) { _ = played.play(current) }
     expect foreseen == played.reef()
   }
+}
+
+test "a pick lasts until it's moved or dropped or the game changes, after any steps" (
+  steps: Steps,
+) {
+  var session = Session(Game.resume(atlas.charts[3].puzzle, [:up, :left, :up]))
+  var picked: Int? = none
+  for step in steps {
+    before = copy session
+    perform(edit session, step)
+    if step is :press(tide) {
+      is_spent = before.game.moves.get(tide) is not none
+      if picked == tide {
+        expect session.game.moves.size < before.game.moves.size
+      } else {
+        if is_spent { picked = tide }
+        expect session == Session { ..before, picked }
+      }
+    }
+
+    if step == :drop_pick or session.game != before.game { picked = none }
+    expect session.picked == picked
+  }
+}
+
+test "a second press takes the tide out, and clears the hint and the previews" {
+  var session = Session(Game.resume(atlas.charts[3].puzzle, [:up, :left, :up]))
+  session.ask_for_hint()
+  session.aim(:shift, :right)
+  expect not session.press_tide(0) and session.notice is not none and session.previewed() == :right
+  expect session.press_tide(0)
+  expect session == Session(Game.resume(session.game.puzzle, [:left, :up]))
 }
