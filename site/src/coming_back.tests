@@ -1,13 +1,8 @@
 // Games under way, and what a player finds on coming back to them.
-import test_tabs { BrowserTab, css, open_blank_tab }
-import ./helpers { advice, moves, open_page, outcome, previewed, send, tally, tides_left }
+import test_tabs { BrowserTab, open_blank_tab }
+import ./helpers { advice, moves, open_page, outcome, previewed, send, standing, tally, tides_left }
 
 with test_tabs
-
-// As in "6 of 8, 2 tides left".
-fn standing(tab: BrowserTab) -> Text {
-  "{tab.texts(css(".cover strong")).join("")}, {tides_left(tab)}"
-}
 
 fn choose_reef(tab: BrowserTab, name: Str) {
   tab.click("Reefs")

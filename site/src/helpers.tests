@@ -26,6 +26,24 @@ pub fn advice(tab: BrowserTab) -> Text { tab.texts(css(".advice")).join("") }
 
 pub fn moves(tab: BrowserTab) -> Text { tab.texts(css(".tides .spent")).join(" ") }
 
+// As in "6 of 8, 2 tides left".
+pub fn standing(tab: BrowserTab) -> Text {
+  "{tab.texts(css(".cover strong")).join("")}, {tides_left(tab)}"
+}
+
+// The button of a spent tide, counting from 1.
+pub fn spent_tide(number: Int) -> Text { css(".tides li:nth-child({number}) button") }
+
+pub fn take_out(tab: BrowserTab, number: Int) {
+  for _ in 0..2 { tab.click(spent_tide(number)) }
+}
+
+// What a screen reader calls the picked tide, which is empty if there's none.
+pub fn picked(tab: BrowserTab) -> Text {
+  pressed = css(`.tides [aria-pressed="true"]`)
+  if tab.count(pressed) == 0 { "" } else { tab.name_of(pressed) }
+}
+
 pub fn reef_name(tab: BrowserTab) -> Text { tab.texts(css(".title h2")).join("") }
 
 pub fn outcome(tab: BrowserTab) -> List<Text> { tab.texts(css(".outcome h3, .outcome p")) }

@@ -30,6 +30,7 @@ var found = saved_dead_ends.open(@dive, @chart.puzzle)
 
 pub live game = @session.game
 pub live notice = @session.notice
+pub live picked = @session.picked
 pub live previewed = @session.previewed()
 pub live forecast = @session.forecast()
 pub live reef = @game.reef()
@@ -143,6 +144,16 @@ pub fn ask_for_hint() {
 pub fn toggle_lookout() {
   @lookout.set(not @is_lookout_on)
   note_dead_ends()
+}
+
+pub fn press_tide(tide: Int) {
+  if not @session.press_tide(tide) { return }
+  saved_games.save_taken_back(@dive, @game)
+  note_dead_ends()
+
+  // This calls back any larvae, so an outcome has nothing to wait for.
+  run_tide.stop()
+  if @status == :restored { celebrate() }
 }
 
 pub fn undo() { take_back(it => it.undo()) }

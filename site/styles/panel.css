@@ -36,8 +36,7 @@
 .tides ol { display: flex; flex: 1; gap: 0.2rem; min-width: 0 }
 
 .tides li {
-  display: grid;
-  place-items: center;
+  position: relative;
   flex: 0 1 1.7rem;
   aspect-ratio: 1;
   align-self: center;
@@ -51,6 +50,35 @@
 .tides .spare { border-style: dashed; border-color: var(--soft-ink) }
 .tides .spent { background: #7fe0e4; color: #08203a }
 .tides .spare.spent { background: var(--soft-ink) }
+
+/* A spent tide's button lies over its ring, so that the row is no taller for it. */
+.tides button {
+  position: absolute;
+  inset: -1.5px;
+  display: grid;
+  place-items: center;
+  width: auto;
+  height: auto;
+  min-height: 0;
+  padding: 0;
+  border-radius: 50%;
+  background: none;
+  color: inherit;
+  touch-action: manipulation;
+}
+
+/* A finger may land a little outside it. */
+.tides button::before { content: ""; position: absolute; inset: -0.5rem -0.1rem }
+.tides button:hover { background: rgb(255 255 255 / 0.5) }
+
+/* The picked tide is ringed and struck through, for those who can't tell its color. */
+.tides button[aria-pressed="true"] {
+  background: linear-gradient(-45deg, transparent 44%, #2b0508 45% 55%, transparent 56%) #e5383b;
+  color: white;
+  box-shadow: 0 0 0 2px white;
+}
+
+.tides [aria-pressed="true"] svg { stroke-width: 3.5 }
 
 .currents {
   display: grid;

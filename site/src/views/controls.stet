@@ -1,4 +1,4 @@
-// The tides that are left, the four currents, and the tools that take moves back or give help.
+// The row of tides, the four currents, and the tools that take moves back or give help.
 import icons { Icon }
 import ../play
 import ../rules/grid { Current }
@@ -19,15 +19,27 @@ pub view Tides() {
     <ol aria-label="Tides">
       for tide in 0..@puzzle.tide_limit() {
         <li class.spare={tide >= @puzzle.par()} class.spent={tide < play.game.moves.size}>
-          if play.game.moves.get(tide) is some(current) {
-            <Arrow current={current}/>
-            <span class="sr-only">{current.name}</span>
-          }
+          if play.game.moves.get(tide) is some(current) { <SpentTide tide={tide} current={current}/> }
         </li>
       }
     </ol>
     <p>"{play.game.tides_left().with_noun("tide", "tides")} left"</p>
   </div>
+}
+
+view SpentTide(tide: Int, current: Current) {
+  live is_picked = play.picked == tide
+
+  <button
+    class="plain"
+    aria-label="Tide {tide + 1}, {current.name}"
+    aria-pressed={@is_picked}
+    aria-description={if @is_picked { "Picked. Press again to take it out." }}
+    on.click={play.press_tide(tide)}
+  >
+    <Arrow current={current}/>
+    <span class="sr-only">{current.name}</span>
+  </button>
 }
 
 pub view Currents() {
