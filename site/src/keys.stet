@@ -3,7 +3,15 @@ import widgets/shortcuts { Command, Listener }
 import ./play
 import ./rules/grid { Current }
 
-pub type Order = send(Current) | preview(Current) | undo | restart | hint | lookout
+pub type Order =
+  | send(Current)
+  | preview(Current)
+  | undo
+  | restart
+  | hint
+  | lookout
+  | tide(Int)
+  | drop_pick
 
 // The help shows these, and leaves the rest to be guessed from them.
 pub const listed: List<Command<Order>> = [
@@ -16,6 +24,8 @@ pub const listed: List<Command<Order>> = [
   Command { id: :restart, label: "Restart", keys: "r" },
   Command { id: :hint, label: "Hint", keys: "h" },
   Command { id: :lookout, label: "Lookout", keys: "l" },
+  Command { id: :tide(0), label: "Press a tide, by its number", keys: "1" },
+  Command { id: :drop_pick, label: "Drop the pick", keys: "escape" },
 ]
 
 const unlisted: List<Command<Order>> = [
@@ -25,10 +35,13 @@ const unlisted: List<Command<Order>> = [
   Command { id: :undo, label: "Undo", keys: "mod+z" },
 ]
 
+const later_tides: List<Command<Order>> =
+  List.filled_by(8, i => Command { id: :tide(i + 1), label: "Press a tide", keys: "{i + 2}" })
+
 var listener = Listener()
 
 pub fn press(event: KeyEvent) {
-  order = @listener.press(event, listed + unlisted) else return
+  order = @listener.press(event, listed + unlisted + later_tides) else return
 
   // A key that's held a moment too long mustn't spend every tide.
   if event.repeat { return }
@@ -39,6 +52,8 @@ pub fn press(event: KeyEvent) {
     :restart => play.restart()
     :hint => play.ask_for_hint()
     :lookout => play.toggle_lookout()
+    :tide(index) => play.press_tide(index)
+    :drop_pick => play.drop_pick()
   }
 }
 

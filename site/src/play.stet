@@ -156,6 +156,8 @@ pub fn press_tide(tide: Int) {
   if @status == :restored { celebrate() }
 }
 
+pub fn drop_pick() { @session.drop_pick() }
+
 pub fn undo() { take_back(it => it.undo()) }
 
 pub fn restart() { take_back(it => it.restart()) }

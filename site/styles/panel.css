@@ -54,7 +54,7 @@
 /* A spent tide's button lies over its ring, so that the row is no taller for it. */
 .tides button {
   position: absolute;
-  inset: -1.5px;
+  inset: -1px;
   display: grid;
   place-items: center;
   width: auto;

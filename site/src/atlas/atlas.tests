@@ -15,6 +15,9 @@ test "each kind has one mark, at a depth of its own that it hasn't yet reached" 
   expect puzzle.marks.all(mark => mark.progress(puzzle.start) == :open)
 }
 
+// There's a number key for each tide.
+expect charts.all(chart => chart.puzzle.tide_limit() <= 9)
+
 test "every sketch is a rectangle" {
   reef = charts[each(0..charts.size)].puzzle.start
   expect reef.rows.all(cells => cells.size == reef.width())

@@ -8,16 +8,22 @@ import ./outcome { Pearl }
 import ./sheet { Sheet }
 
 pub view AtlasDialog(on.close) {
+  // Choosing the reef that's already open changes no address, so nothing else would drop its pick.
+  fn choose() {
+    play.drop_pick()
+    on.close()
+  }
+
   <Sheet title="Reefs" on.close={on.close()}>
     <div class="overview">
       <p class="tally">{tally()}</p>
-      <OpenOcean on.choose={on.close()}/>
+      <OpenOcean on.choose={choose()}/>
     </div>
     for zone, name in atlas.zone_names key zone {
       <h3>{name}</h3>
       <ul class="reefs">
         for index in zone * atlas.zone_size..(zone + 1) * atlas.zone_size {
-          <li><ReefLink index={index} on.choose={on.close()}/></li>
+          <li><ReefLink index={index} on.choose={choose()}/></li>
         }
       </ul>
     }

@@ -16,10 +16,13 @@ pub view Tides() {
   live puzzle = play.game.puzzle
 
   <div class="tides">
-    <ol aria-label="Tides">
+    // The row takes the focus if the button that had it goes.
+    <ol aria-label="Tides" tabindex="-1">
       for tide in 0..@puzzle.tide_limit() {
         <li class.spare={tide >= @puzzle.par()} class.spent={tide < play.game.moves.size}>
-          if play.game.moves.get(tide) is some(current) { <SpentTide tide={tide} current={current}/> }
+          if play.game.moves.get(tide) is some(current) {
+            <SpentTide tide={tide} current={current}/>
+          }
         </li>
       }
     </ol>
