@@ -1,6 +1,6 @@
 // Reads the reef back from the canvas's pixels.
 import test_tabs { BrowserTab, TestColor, css, wait }
-import ./helpers { open_page, send }
+import ./helpers { open_page, send, take_out }
 
 with test_tabs
 
@@ -62,6 +62,15 @@ test "each coral is drawn on its rock, and Undo bleaches the newest" {
     ". o o o o o .",
     "S S . S . o o",
   ]
+}
+
+test "once a tide is taken out, the reef is drawn as the rest would have left it" {
+  set_time_limit(120s)
+  tab = open_turtle()
+  send(tab, "up left right up")
+  take_out(tab, 1)
+  wait(1s)
+  expect drawn_reef(tab) == after_three_tides
 }
 
 test "with less motion, a tide is drawn in the next frame" {

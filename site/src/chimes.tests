@@ -1,5 +1,5 @@
 import test_tabs
-import ./helpers { moves, open_page, send }
+import ./helpers { moves, open_page, send, take_out }
 import ./speaker { Speaker }
 
 // A tone counts as ringing until it's hushed, so these tests don't depend on how long one lasts.
@@ -26,6 +26,16 @@ test "opening a saved game rings no chimes" {
   tab.reload()
   send(tab, "")
   expect moves(tab) == "left down" and rung > 0 and Speaker.ringing == rung
+}
+
+test "taking out a tide rings nothing, unless what's left is a win" {
+  tab = open_page("/?reef=3")
+  send(tab, "left left down left")
+  rung = Speaker.ringing
+  take_out(tab, 1)
+  expect Speaker.ringing == rung + 7
+  take_out(tab, 3)
+  expect moves(tab) == "left down" and Speaker.ringing == rung + 7
 }
 
 test "turning the sound off cuts a win's chimes short" {

@@ -71,6 +71,7 @@ test "a refused current, a preview, a hint, the lookout and closing a dialog all
   tab = open_page("/?reef=4")
   press_each(tab, "up 1 up shift+left h l")
   tab.click("How to play")
+  expect tab.is_visible("Taking out a tide")
   press_each(tab, "1 escape")
   expect tab.count(css("dialog")) == 0 and moves(tab) == "up" and picked(tab) == "Tide 1, up"
 }
@@ -90,6 +91,13 @@ test "Undo, a reload and opening a reef each drop the pick, even if it's the sam
   }
 
   expect moves(tab).starts_with("up") and picked(tab) == ""
+}
+
+test "a double click is two presses" {
+  tab = open_page("/?reef=4")
+  press_each(tab, "up left up")
+  tab.double_click(spent_tide(1))
+  expect moves(tab) == "left up" and picked(tab) == ""
 }
 
 test "a held key counts once" {

@@ -20,7 +20,7 @@ test "a game that opens partway through is shown as it stands, with no larvae on
   expect game.moves.size == 2 and motion.flights.is_empty() and motion.shown_reef() == game.reef()
 }
 
-type Step = send(Current) | undo | restart | frame(ms: u8)
+type Step = send(Current) | undo | restart | take_out(u8) | frame(ms: u8)
 
 test "the picture catches up with the game, however it's interrupted" (steps: List<Step>) {
   puzzle = atlas.charts[6].puzzle
@@ -30,6 +30,7 @@ test "the picture catches up with the game, however it's interrupted" (steps: Li
       :send(current) => _ = game.play(current)
       :undo => game.undo()
       :restart => game.restart()
+      :take_out(n) => if not game.moves.is_empty() { game.take_out(Int(n) % game.moves.size) }
       :frame(ms) => motion.advance(game, F64(ms) / 1000.0)
     }
   }

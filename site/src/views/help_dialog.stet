@@ -40,6 +40,12 @@ pub view HelpDialog(on.close) {
           "at its arrow, or hold your swipe."
         </p>
         <shortcuts.Sheet commands={keys.listed}/>
+        <h3>"Taking out a tide"</h3>
+        <p>
+          "Press a spent tide to pick it, and press it again to take it out, even once the game is "
+          "over. The later currents move up, as if you'd never sent it, and any that would then "
+          "settle nothing go too. It's free, but Undo doesn't bring it back."
+        </p>
       </section>
     </div>
   </Sheet>
