@@ -102,14 +102,52 @@ pub fn Game.restart(edit self) {
   @moves.clear()
 }
 
+// Those of the currents that would settle a rock, if they were all sent in turn.
+spec fn settling(reef: Reef, currents: [Current]) -> [Current] {
+  first = currents.first() else return []
+  rest = settling(reef.after(first), currents[1..])
+  if reef.after(first) == reef { rest } else { [first] + rest }
+}
+
+// The tides before this index stay, and the later ones move up in order unless they'd be refused.
+pub spec fn Game.moves_without(self, tide: Int) -> [Current] {
+  @moves[..tide] + settling(@puzzle.start.after_all(@moves[..tide]), @moves[tide + 1..])
+}
+
 // Makes the game what it would have been if the move at this index had never been sent. The later
 // currents are sent again, so one that would now settle nothing is refused, and costs no tide.
 pub fn Game.take_out(edit self, tide: Int) {
   require 0 <= tide < @moves.size
+  claim @moves == (old self).moves_without(tide) and @puzzle == old @puzzle
+
+  // Whichever currents are refused, the reef is what all the others make of the starting reef.
+  claim @reef() == @puzzle.start.after_all((old @moves)[..tide]).after_all((old @moves)[tide + 1..])
+
+  // It never costs a tide, so any win that's left is a pearl.
+  claim @tides_left() > old @tides_left() and @puzzle.earns_pearl(@moves)
 
   later = copy @moves[tide + 1..]
   @moves.truncate(tide)
-  for current in later { _ = @play(current) }
+  spec kept = @moves
+  spec reef = @reef()
+  for sent, current in later {
+    invariant @puzzle == old @puzzle and @moves.size <= tide + sent
+    invariant @moves + settling(@reef(), later[sent..]) == kept + settling(reef, later)
+    invariant @reef().after_all(later[sent..]) == reef.after_all(later)
+
+    proof only_wasted_currents_are_refused(self, current)
+    spec before = @reef()
+    spec moves = @moves
+    _ = @play(current)
+    prove @reef() == before.after(current)
+    prove later[sent..][1..] == later[sent + 1..]
+    prove @moves + settling(@reef(), later[sent + 1..]) == moves + settling(before, later[sent..])
+  }
+}
+
+proof fn only_wasted_currents_are_refused(game: Game, current: Current) {
+  require game.tides_left() > 0
+  claim game.accepts(current) == (game.reef().after(current) != game.reef())
 }
 
 // A player who has kept to the puzzle's solution can send its next current, and wins at its end.

@@ -41,7 +41,7 @@ pub fn Session.new(take game: Game) -> Session {
 
 // Begins, changes or ends the preview that's made by this input.
 pub fn Session.aim(edit self, input: Input, current: Current?) {
-  claim @game == old @game and @notice == old @notice
+  claim @game == old @game and @notice == old @notice and @picked == old @picked
   claim if current is not none { @previewed() == current }
   claim if current is none { @aims == (old @aims).filter(aim => aim.input != input) }
 
@@ -85,7 +85,7 @@ pub fn Session.send(edit self, current: Current) -> Bool {
   claim if result {
     @game.moves == old @game.moves + [current] and @is_clear()
   } else {
-    @game == old @game
+    @game == old @game and @picked == old @picked
   }
 
   claim terminates
@@ -102,7 +102,7 @@ pub fn Session.send(edit self, current: Current) -> Bool {
 }
 
 pub fn Session.ask_for_hint(edit self) {
-  claim @game == old @game
+  claim @game == old @game and @picked == old @picked
   claim @game.status() == :restored or @notice is some(:hint(_))
   claim if @game.status() != :restored and @notice is some(:hint(:send(named))) {
     @previewed() == named
@@ -132,6 +132,19 @@ pub fn Session.restart(edit self) {
 // Picks the spent tide at this index, or takes it out if it's picked already, and then returns
 // true.
 pub fn Session.press_tide(edit self, tide: Int) -> Bool {
+  // One stray press costs nothing, since only the tide that's picked can go.
+  claim result == (old @picked == tide)
+  claim if result {
+    @game.moves == (old @game).moves_without(tide)
+      and @game.puzzle == old @game.puzzle
+      and @is_clear()
+  } else {
+    @game == old @game
+      and @notice == old @notice
+      and @aims == old @aims
+      and @picked == if 0 <= tide < @game.moves.size { some(tide) } else { old @picked }
+  }
+
   if not (0 <= tide < @game.moves.size) { return false }
   if @picked != tide {
     @picked = tide
@@ -143,4 +156,8 @@ pub fn Session.press_tide(edit self, tide: Int) -> Bool {
   true
 }
 
-pub fn Session.drop_pick(edit self) { @picked = none }
+pub fn Session.drop_pick(edit self) {
+  claim @picked is none and @game == old @game and @notice == old @notice and @aims == old @aims
+
+  @picked = none
+}
