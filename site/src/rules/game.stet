@@ -136,12 +136,7 @@ pub fn Game.take_out(edit self, tide: Int) {
     invariant @reef().after_all(later[sent..]) == reef.after_all(later)
 
     proof only_wasted_currents_are_refused(self, current)
-    spec before = @reef()
-    spec moves = @moves
     _ = @play(current)
-    prove @reef() == before.after(current)
-    prove later[sent..][1..] == later[sent + 1..]
-    prove @moves + settling(@reef(), later[sent + 1..]) == moves + settling(before, later[sent..])
   }
 }
 
