@@ -137,6 +137,14 @@ Dead ends:
   on its puzzle's reef, and each move is one tide on the reef as it stood. It takes at most one more
   tide than the puzzle's solution, and using that one costs the pearl. Undo takes back the last
   tide, and Restart takes back all. That every kind on a reef has a mark is only tested.
+- **Taking out a tide.** The earlier tides stay, and the later ones follow in order, apart from just
+  those that would now settle nothing. The reef is what all the other currents make of the starting
+  reef. At least one tide comes back, so any win that's left is a pearl.
+- **Picks.** A press takes a tide out just when that one is picked. Any other press picks its tide
+  if it's spent, and changes nothing else. Sending a current, Undo, Restart and taking out a tide
+  each drop the pick, and a game opens with none. A hint, a preview and a refused current leave it.
+  Which tide a button or a key presses, Escape, how the pick shows, and that the page then saves the
+  game and logs a win, are only tested.
 - **Solutions.** A game accepts each current of its puzzle's solution, and they end in a pearl. That
   rests on the check of rule 6, below.
 - **Hints.** There's one for any reef that isn't restored yet. A current that it names is one that
@@ -146,8 +154,9 @@ Dead ends:
   one is previewed whenever the player previews no other. Telling when a gesture has ended is only
   tested.
 - **Advice.** A hint, or a notice that a current settles nothing, is true of the reef as it stands
-  for as long as it's kept. A tide, Undo and Restart each clear it and the preview, and a game
-  opens with neither. That a new address opens its reef's game is only tested, as is the wording.
+  for as long as it's kept. Sending a tide, taking one out, Undo and Restart each clear it and the
+  preview, and a game opens with neither. That a new address opens its reef's game is only tested,
+  as is the wording.
 - **Previews.** The larvae that a preview expects to settle are just the corals that the tide would
   add to the reef as it stands, by rock and by color. Drawing them is only tested, and so are the
   larvae that don't settle.
@@ -166,9 +175,9 @@ Dead ends:
   reef alone, and which wild reef keeps them, are only tested.
 - **The logbook.** A win is logged just as it was played, unless there's a shorter one, so a newly
   logged way restores its game's reef in time. No other reef's way changes, and a lost game isn't
-  logged. That the page logs a game under the right reef, and leaves out wild ones, is only tested.
-  A way that's read back from the browser counts just if it restores its reef in time. Any other
-  gives way to a real win.
+  logged. So no game makes a record worse, whatever was taken out of it. That the page logs a game
+  under the right reef, and leaves out wild ones, is only tested. A way that's read back from the
+  browser counts just if it restores its reef in time. Any other gives way to a real win.
 - **Saved games.** Whatever is saved, the game that opens is one that could have been played on that
   reef. Saved currents count just if they fit the tide limit, each settles a rock, and they don't
   restore the reef. The text that's made for a game reads back as that same game on its own reef,
