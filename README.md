@@ -129,71 +129,75 @@ Dead ends:
 
 ## What's proved
 
+The proofs are about the rules, and not about the page that uses them. So for all that follows,
+these are only tested:
+
+- what each button, key and gesture does, and where the focus is;
+- all that's drawn or worded, and that it follows the game;
+- that the page saves each game, dead end and win under the right reef, and reads it back when that
+  reef is opened.
+
+REVIEWS.md has the bugs that have been found there.
+
 - **Tides.** Rules 1 to 5 hold for every reef and current. rules/laws.stet words them as the brief
   does. The ranges themselves, and which way each current runs, are only tested.
-- **Games.** A reef counts as restored just when no rock is bare and each kind has a coral at its
-  marked depth. A mark counts as missed just when its row has neither that kind nor a bare rock. A
-  game is stuck just when tides and bare rocks remain but no current would settle one. A game starts
-  on its puzzle's reef, and each move is one tide on the reef as it stood. It takes at most one more
-  tide than the puzzle's solution, and using that one costs the pearl. Undo takes back the last
-  tide, and Restart takes back all. That every kind on a reef has a mark is only tested.
-- **Taking out a tide.** The earlier tides stay, and the later ones follow in order, apart from just
-  those that would now settle nothing. The reef is what all the other currents make of the starting
-  reef. At least one tide comes back, so any win that's left is a pearl.
+- **Games.** A game starts on its puzzle's reef, and each move is one tide on the reef as it stood.
+  It takes at most one more tide than the puzzle's solution, and using that one costs the pearl.
+  Undo takes back the last tide, and Restart takes back all.
+- **Winning and losing.** A reef is restored just when no rock is bare and each of its marks is
+  reached. A mark is missed just when its row has neither that kind nor a bare rock. A game is stuck
+  just when tides and bare rocks remain but no current would settle one. That every kind on a reef
+  has a mark is only tested.
+- **Taking out a tide.** The earlier tides stay. The later ones follow in order, apart from any that
+  would now settle nothing. The reef is what all the other currents make of the starting reef. You
+  have at least one more tide left than before, so any win that's left is a pearl.
 - **Picks.** A press takes a tide out just when that one is picked. Any other press picks its tide
   if it's spent, and changes nothing else. Sending a current, Undo, Restart and taking out a tide
-  each drop the pick, and a game opens with none. A hint, a preview and a refused current leave it.
-  Which tide a button or a key presses, Escape, how the pick shows, and that the page then saves the
-  game and logs a win, are only tested.
+  each drop the pick. A hint, a preview and a refused current leave it. That Escape or opening a
+  reef drops it is only tested.
 - **Solutions.** A game accepts each current of its puzzle's solution, and they end in a pearl. That
   rests on the check of rule 6, below.
-- **Hints.** There's one for any reef that isn't restored yet. A current that it names is one that
-  the game accepts, and begins a shortest way to finish in time. When it says that the reef can't be
-  restored from here, no sequence of currents would do it in time, and it names the fewest tides to
-  undo for one that would. Asking for a hint previews the current that it names, and that
-  one is previewed whenever the player previews no other. Telling when a gesture has ended is only
-  tested.
-- **Advice.** A hint, or a notice that a current settles nothing, is true of the reef as it stands
-  for as long as it's kept. Sending a tide, taking one out, Undo and Restart each clear it and the
-  preview, and a game opens with neither. That a new address opens its reef's game is only tested,
-  as is the wording.
+- **Hints.** There's one for any reef that isn't restored yet. If it names a current, the game
+  accepts that current, and it begins a shortest way to finish in time. If it says to undo, the reef
+  can't be restored in time from here, and it names the fewest tides to undo so that it can. Asking
+  for a hint previews the current that it names, which then shows whenever you preview no other.
+- **Advice.** A hint, or a notice that a current settles nothing, is true of the reef for as long as
+  it's kept. Sending a current, taking out a tide, Undo and Restart each clear it and the preview.
+  That a refused current gets its notice is only tested.
 - **Previews.** The larvae that a preview expects to settle are just the corals that the tide would
-  add to the reef as it stands, by rock and by color. Drawing them is only tested, and so are the
-  larvae that don't settle.
-- **The lookout.** While it's on and the game is being played, the flags are just the rocks and the
-  unmissed marks that no sequence of currents reaches in the tides left. Otherwise there are none.
-  Nothing is ever flagged in a game that can still be won. Drawing the flags, counting them, their
-  order and the advice are only tested.
-- **Dead ends.** A crossed current is one that the game accepts, and no sequence that begins with it
-  restores the reef in time, whatever was saved. That's because each noted dead end is searched
-  before it counts. A lost game, a missed mark, a flag and a hint to undo note the positions that
-  the rules name, play notes no others, and none of those fails that search. Once they're noted, an
-  arrow is crossed just when it leads to a found dead end, counting those that lead only to others.
-  That the page notes them after every change, and what a pearl forgets, are only tested.
-- **Saved dead ends.** Saving or forgetting them writes only keys that begin with "dead-end/", so
-  never a game or the logbook, and reading them writes nothing. That they read back, on their own
-  reef alone, and which wild reef keeps them, are only tested.
-- **The logbook.** A win is logged just as it was played, unless there's a shorter one, so a newly
-  logged way restores its game's reef in time. No other reef's way changes, and a lost game isn't
-  logged. So no game makes a record worse, whatever was taken out of it. That the page logs a game
-  under the right reef, and leaves out wild ones, is only tested. A way that's read back from the
-  browser counts just if it restores its reef in time. Any other gives way to a real win.
+  add, by rock and by color. The larvae that don't settle are only tested.
+- **The lookout.** While it's on and the game isn't over, it flags just what no sequence of currents
+  can reach in the tides left, apart from a mark that's already missed. Otherwise it flags nothing.
+  Nothing is ever flagged in a game that can still be won. The number of flags and their order are
+  only tested.
+- **Dead ends.** A crossed current is one that the game accepts, and it can't lead to a win in time,
+  whatever was saved. A lost game, a missed mark, a flag and a hint to undo each find the dead ends
+  that the rules name, and play finds no others directly. An arrow is crossed just when it leads to
+  a found dead end, counting a position whose currents all lead to one. That the page looks for dead
+  ends after every change, and what a pearl forgets, are only tested.
+- **Saved dead ends.** Saving or forgetting them never touches a saved game or the logbook, and
+  reading them changes nothing that's saved. Which wild reef keeps them is only tested.
+- **The logbook.** A win is logged just as it was played, unless there's a shorter one. No other
+  reef's way changes, and a lost game isn't logged. So no game makes a record worse, whatever was
+  taken out of it. A logged way counts just if it restores its reef in time, and a real win replaces
+  any other. That wild reefs are left out is only tested, and with no room to save, a win isn't
+  kept.
 - **Saved games.** Whatever is saved, the game that opens is one that could have been played on that
   reef. Saved currents count just if they fit the tide limit, each settles a rock, and they don't
-  restore the reef. The text that's made for a game reads back as that same game on its own reef,
-  unless it was won, and as a fresh one on any other. Only wild reefs share a key. A save writes no
-  key but its reef's, never the logbook's, and reading a game writes none. That the page saves each
-  change, and which wild reef keeps its game, are only tested.
-- **Addresses.** A reef's id reads back as that reef, so no two share one. The next reef is the
-  next charted one, and the reef to pick up at is the first that isn't logged. That the page goes
-  there is only tested.
-- **Sound.** The page asks the speaker for no tone while the sound is off. That rests on Stet's
-  experimental model of a page. That turning it off hushes the chimes under way is only tested.
+  restore the reef. The text that's made for a game reads back as that game on its own reef, unless
+  it was won, and as a fresh game on any other. Saving a game touches neither the logbook nor
+  another reef's game, except that the wild reefs share one place. Reading a game changes nothing
+  that's saved. Which wild reef keeps its game is only tested.
+- **Addresses.** The id in a reef's address names that reef alone. The next reef is the next charted
+  one, and the reef to pick up at is the first that isn't logged. That the page goes there is only
+  tested.
+- **Sound.** The page asks the speaker for no tone while the sound is off. This one is about the
+  page, and rests on Stet's experimental model of one. That turning the sound off hushes the chimes
+  under way is only tested.
 
 The rules that play a current, work out a preview and find a hint always finish, and can't panic
-unless the stack runs out. Reading an id or a saved dead end can't panic either, and the lookout's
-search always finishes. The other proofs are about calls that return, and none is about what's
-drawn.
+unless the stack runs out. Reading a reef's id or a saved dead end can't panic either, and the
+lookout's search always finishes. The other proofs don't rule out a hang or a panic.
 
 ## What's checked as it runs
 
