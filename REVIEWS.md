@@ -65,3 +65,58 @@ Chromium, starting with nothing saved.
   really full, forced colors and small phones.
 
 No real phone, screen reader or other browser was tried, and nobody listened to the chimes.
+
+## 2027-01-09, second review, at 6b8a0ca
+
+This one looked where the first didn't, mostly at the canvas and at what a browser can do to the
+page. It found one more bug, in the built site in Chromium. The program hasn't changed since the
+first review, so its three are still open.
+
+### Bugs
+
+1. **After the browser's graphics are reset, the rocks and corals are invisible.** Use a Chromium
+   that draws canvases on the GPU. On reef 4, with nothing saved, send up, left. Then end the GPU
+   process, as a driver's reset or a phone that's short of memory can. I used DevTools'
+   `Browser.crashGpuProcess`, with `--enable-gpu --ignore-gpu-blocklist --enable-gpu-rasterization
+   --use-gl=angle --use-angle=swiftshader --enable-unsafe-swiftshader`.
+   - Right: once the browser has restored the canvas, it shows the five corals and five bare rocks
+     again. The ticket says that the reef is always just what the tides in the row make of it.
+   - Seen: the sea, the fish and the marks' lines come back, but no rock or coral does, and the
+     badges and the goals' icons are empty. It's the same 30 s later, and the page says nothing.
+   - Play goes on, on a false picture. Sending down shows two corals and no bare rock, beside
+     "7 of 10". Restart shows an empty sea, and so does opening reef 3.
+   - Resizing the window brought back the reef, but not the goals' icons. A reload mends both, and
+     nothing saved is lost.
+
+### For the owner to decide
+
+- **A pinch on the reef spends a tide.** On reef 4, in an emulated phone 390 px wide, put two fingers
+  on the reef and spread them sideways. Nothing zooms, and a current is sent the way that the first
+  finger went. A test has the second finger ignored on purpose, and Undo takes the tide back.
+- **Two presses of Enter on Next reef can forget the next reef's lost game.** On reef 4, send up,
+  down, down, left, up. Win reef 3 by left, down, left, and press Enter twice. The second press lands
+  on reef 4's Try again, so that game can't be undone or have a tide taken out any more. A double
+  click or tap in the same place is safe.
+- **Z, R, H and L do nothing with a Russian keyboard layout,** whose key events I emulated. Ctrl+Z
+  works there.
+- **With the browser's font at 24 px, parts don't fit.** At 1366 by 650, The Cathedral's last two rows
+  and most of its arrows need scrolling, which the arrow keys can't do. On a phone 390 px wide, Reefs
+  scrolls sideways.
+
+### Tried, and found right
+
+- The canvas's pixels against its words for a screen reader, on 2,504 rocks, after 100 bursts of
+  quick currents, Undo, Restart, tides taken out, changes of reef and resizing.
+- The generator, built natively, on every daily reef of the next ten years and 20,000 wild ones. None
+  panics, hangs or repeats, and each kind has one mark, in a row of its own. The slowest daily one
+  and the slowest wild one are the same in the browser, and open within 2 s.
+- A separate search of the charted reefs, for their pearls and for Octopus's "Just one order of six
+  currents will do."
+- Keys while a dialog is open, an outcome or Back under a dialog, keys after the focused button is
+  disabled, a swipe let go off the reef, and fast clicks on an arrow or a tide.
+- Storage that's blocked, or cleared from another tab, and a page that Back wakes after another tab
+  has won a reef and changed both switches.
+- Five time zones, a clock that jumps a day, controls that stay put through a game at 16 window
+  sizes, and hints on The Cathedral with the processor slowed six times (under half a second).
+
+No real phone, GPU, screen reader or other browser was tried, and nobody listened to the chimes.
