@@ -20,6 +20,11 @@ pub fn send(tab: BrowserTab, currents: Str) {
   wait(2s)
 }
 
+// Presses keys, as in "up left 1", with no wait.
+pub fn press_each(tab: BrowserTab, keys: Str) {
+  for key in keys.words() { tab.press(key) }
+}
+
 pub fn tides_left(tab: BrowserTab) -> Text { tab.texts(css(".tides p")).join("") }
 
 pub fn advice(tab: BrowserTab) -> Text { tab.texts(css(".advice")).join("") }

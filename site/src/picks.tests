@@ -1,14 +1,10 @@
 // Picking a tide by each kind of press, and what keeps or drops the pick.
-import test_tabs { BrowserTab, css, open_blank_tab, wait }
+import test_tabs { css, open_blank_tab, wait }
 import ./helpers {
-  advice, moves, open_page, outcome, picked, previewed, send, spent_tide, standing,
+  advice, moves, open_page, outcome, picked, press_each, previewed, send, spent_tide, standing,
 }
 
 with test_tabs
-
-fn press_each(tab: BrowserTab, keys: Str) {
-  for key in keys.words() { tab.press(key) }
-}
 
 test "a number key takes a tide out of a lost game, and Undo doesn't bring it back" {
   tab = open_page("/?reef=4")
