@@ -82,6 +82,8 @@ Taking out a tide:
 - Escape, any change to the game, or opening a reef drops the pick, even if it's the reef that's
   already open. A hint, a preview, the lookout and a refused current leave it, and so does an Escape
   that closes a dialog. A pick changes nothing else, and isn't saved.
+- An outcome that appears while a tide is picked leaves the focus where it is, even once the pick is
+  dropped. With nothing picked, its button takes the focus.
 - The later currents move up in their order, and the reef becomes what it would have been had that
   one never been sent. So a later current that would now settle nothing is refused, as it would have
   been then. It leaves the row too, and costs no tide.

@@ -58,11 +58,9 @@ view Success() {
     <p>"It took {@game.moves.size} tides. Do it in {@game.puzzle.par()} for a pearl."</p>
   }
   if play.dive.next() is some(next) {
-    <button class="primary" autofocus on.click={router.push(play.address_of(next))}>
-      "Next reef"
-    </button>
+    <OnwardButton on.click={router.push(play.address_of(next))}>"Next reef"</OnwardButton>
   } else {
-    <button class="primary" autofocus on.click={play.dive_in_the_wild()}>"Find a wild reef"</button>
+    <OnwardButton on.click={play.dive_in_the_wild()}>"Find a wild reef"</OnwardButton>
   }
 }
 
@@ -75,7 +73,15 @@ view Setback() {
     }
   </h3>
   <p>{setback()}</p>
-  <button class="primary" autofocus on.click={play.restart()}>"Try again"</button>
+  <OnwardButton on.click={play.restart()}>"Try again"</OnwardButton>
+}
+
+// While a tide is picked, the next press is meant for that, so this mustn't take the focus.
+view OnwardButton(children: view(), ...button) {
+  // It's decided once, as the button appears, or dropping the pick would move the focus here.
+  var takes_focus = play.picked is none
+
+  <button class="primary" autofocus={@takes_focus} ...>children()</button>
 }
 
 fn setback() -> Text {
