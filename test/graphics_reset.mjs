@@ -1,0 +1,101 @@
+#!/usr/bin/env node
+// Ends Chromium's graphics process under the built site, as a driver's reset can. A page test can't
+// do that. Each story is played with no reset and then with them, and has to look the same.
+import { open_tab, serve, until, with_chromium } from "./support/chromium.mjs"
+
+const stories = [
+  {
+    title: "the reef comes back with nothing pressed, and follows the game afterwards",
+    reef: "4",
+    async play({ tab, reset, look }) {
+      await tab.press("ArrowUp", "ArrowLeft")
+      await reset()
+      await look()
+      await tab.press("ArrowDown")
+      await look()
+      await tab.press("r")
+      await look()
+    },
+  },
+]
+
+// These two run in the page.
+function count_losses() {
+  window.losses = 0
+  document.querySelector(".ocean").addEventListener("contextlost", () => window.losses++)
+}
+
+async function count_unlike_pixels(...screenshots) {
+  const [one, other] = await Promise.all(screenshots.map(async png => {
+    const image = await createImageBitmap(new Blob([Uint8Array.from(atob(png), c => c.charCodeAt())]))
+    const canvas = new OffscreenCanvas(image.width, image.height)
+    const pen = canvas.getContext("2d", { willReadFrequently: true })
+    pen.drawImage(image, 0, 0)
+    return pen.getImageData(0, 0, image.width, image.height).data
+  }))
+
+  // Two drawings of one shape may smooth its edge a little differently.
+  let count = 0
+  for (let at = 0; at < one.length; at += 4) {
+    if ([0, 1, 2].some(color => Math.abs(one[at + color] - other[at + color]) > 48)) count++
+  }
+
+  return count
+}
+
+const frames_drawn = tab => tab.run(async () => {
+  for (let frame = 0; frame < 3; frame++) await new Promise(requestAnimationFrame)
+})
+
+async function pictures_with_no_reset(command, address, story) {
+  const tab = await open_tab(command, address), pictures = []
+  async function look() {
+    await frames_drawn(tab)
+    pictures.push(await tab.screenshot())
+  }
+
+  await story.play({ tab, look, reset: () => frames_drawn(tab) })
+  await tab.close()
+  return pictures
+}
+
+async function compare_with_resets(command, address, story, pictures) {
+  const tab = await open_tab(command, address)
+  await tab.run(count_losses)
+  let resets = 0, looks = 0
+  async function reset() {
+    await frames_drawn(tab)
+    await command("Browser.crashGpuProcess")
+    resets++
+    await until("the canvas is lost", async () => await tab.run(() => window.losses) >= resets)
+  }
+
+  async function look() {
+    const right = pictures[looks++]
+    await until(`picture ${looks} is as it would be with no reset`, async () => {
+      return await tab.run(count_unlike_pixels, right, await tab.screenshot()) == 0
+    })
+  }
+
+  try {
+    await story.play({ tab, look, reset })
+  } finally {
+    await tab.close()
+  }
+}
+
+async function check(command, site, story) {
+  const address = `${site}/?reef=${story.reef}`
+  try {
+    const pictures = await pictures_with_no_reset(command, address, story)
+    await compare_with_resets(command, address, story, pictures)
+  } catch (error) {
+    console.log(`failed: "${story.title}": ${error.message}`)
+    process.exitCode = 1
+  }
+}
+
+const site = await serve(process.env.SITE)
+await with_chromium(async command => {
+  for (const story of stories) await check(command, site, story)
+})
