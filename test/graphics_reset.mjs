@@ -17,7 +17,46 @@ const stories = [
       await look()
     },
   },
+  {
+    title: "all four kinds come back, in the reef and in an open dialog, after each reset",
+    reef: "17",
+    async play({ tab, reset, look }) {
+      await tab.press("ArrowLeft", "ArrowRight", "h")
+      await open_help(tab)
+      for (let times = 0; times < 2; times++) {
+        await reset()
+        await look()
+      }
+
+      await tab.press("Escape")
+      await look()
+    },
+  },
+  {
+    title: "what's first drawn while the graphics are away comes back too",
+    reef: "4",
+    async play({ tab, reset, look }) {
+      await reset()
+      await tab.press("ArrowUp")
+      await tab.resize(700, 480)
+      await open_help(tab)
+      await look()
+      await reset()
+      await tab.press("Escape")
+      await look()
+    },
+  },
 ]
+
+// The help's icons are below the fold in so small a window.
+async function open_help(tab) {
+  await tab.run(() => document.querySelector(`[aria-label="How to play"]`).click())
+  await until("the help opens", () => tab.run(() => !!document.querySelector("dialog .ranges")))
+  await tab.run(async () => {
+    await Promise.all(document.getAnimations().map(animation => animation.finished))
+    document.querySelector(".ranges").scrollIntoView({ block: "center" })
+  })
+}
 
 // These two run in the page.
 function count_losses() {

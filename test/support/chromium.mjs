@@ -95,7 +95,10 @@ export async function open_tab(command, address) {
 
     async press(...keys) {
       for (const key of keys) {
-        for (const type of ["keyDown", "keyUp"]) await send("Input.dispatchKeyEvent", { type, key })
+        // The browser closes a dialog by the key's code, and the page goes by its name.
+        const event = { key, windowsVirtualKeyCode: key == "Escape" ? 27 : 0 }
+        await send("Input.dispatchKeyEvent", { type: "keyDown", ...event })
+        await send("Input.dispatchKeyEvent", { type: "keyUp", ...event })
       }
     },
   }
