@@ -14,10 +14,10 @@ There are 24 charted reefs, a daily reef, and wild ones that you can share by th
 
 It's written in Stet, whose pages are experimental. It has only been tried in Chromium.
 
-    stet run --watch    # serves it on port 8080
-    stet prove          # proves the claims
-    stet test           # runs the tests, which need Node 22.15 or later, and Chromium
-    stet release        # writes the site to site/dist
+    stet run --watch       # serves it on port 8080
+    stet prove             # proves the claims
+    stet test --scripts    # runs the tests, which need Node 22.15 or later, and Chromium
+    stet release           # writes the site to site/dist
 
 ## The rules
 
@@ -54,6 +54,8 @@ Where the brief is silent:
   shows, and the hint's comes back when you stop.
 - If the pointer, a swipe and Shift preview at once, the latest shows, and each ends only its own.
   Asking for a hint that names a current ends them all, so that you see it.
+- Whenever the browser can draw, the reef shows as it stands. After its graphics are reset, every
+  picture comes back by itself, even in an open dialog, and the game doesn't change.
 
 A game under way:
 
@@ -222,6 +224,8 @@ lookout's search always finishes. The other proofs don't rule out a hang or a pa
   games.
 - The page: its figures and messages, the colors on the canvas, keys, swipes and interrupted
   gestures, Back and reloads, what's saved, several tabs, full storage, and small windows.
+- That the pictures come back. test/graphics_reset.mjs ends the process of Chromium's emulated GPU,
+  and compares the window with the same game played with no reset.
 
 The look of the animation isn't tested. The chimes are tested on a fake speaker, so no test hears
 what speaker.stet really plays. The tests' tabs have no back/forward cache, so a page that Back wakes

@@ -52,10 +52,8 @@ const stories = [
 async function open_help(tab) {
   await tab.run(() => document.querySelector(`[aria-label="How to play"]`).click())
   await until("the help opens", () => tab.run(() => !!document.querySelector("dialog .ranges")))
-  await tab.run(async () => {
-    await Promise.all(document.getAnimations().map(animation => animation.finished))
-    document.querySelector(".ranges").scrollIntoView({ block: "center" })
-  })
+  await settle(tab)
+  await tab.run(() => document.querySelector(".ranges").scrollIntoView({ block: "center" }))
 }
 
 // These two run in the page.
@@ -66,7 +64,8 @@ function count_losses() {
 
 async function count_unlike_pixels(...screenshots) {
   const [one, other] = await Promise.all(screenshots.map(async png => {
-    const image = await createImageBitmap(new Blob([Uint8Array.from(atob(png), c => c.charCodeAt())]))
+    const bytes = Uint8Array.from(atob(png), letter => letter.charCodeAt())
+    const image = await createImageBitmap(new Blob([bytes]))
     const canvas = new OffscreenCanvas(image.width, image.height)
     const pen = canvas.getContext("2d", { willReadFrequently: true })
     pen.drawImage(image, 0, 0)
@@ -82,18 +81,22 @@ async function count_unlike_pixels(...screenshots) {
   return count
 }
 
-const frames_drawn = tab => tab.run(async () => {
-  for (let frame = 0; frame < 3; frame++) await new Promise(requestAnimationFrame)
-})
+// Waits until the canvas has caught up, and the styles' transitions are over.
+function settle(tab) {
+  return tab.run(async () => {
+    for (let frame = 0; frame < 3; frame++) await new Promise(requestAnimationFrame)
+    await Promise.allSettled(document.getAnimations().map(animation => animation.finished))
+  })
+}
 
 async function pictures_with_no_reset(command, address, story) {
   const tab = await open_tab(command, address), pictures = []
   async function look() {
-    await frames_drawn(tab)
+    await settle(tab)
     pictures.push(await tab.screenshot())
   }
 
-  await story.play({ tab, look, reset: () => frames_drawn(tab) })
+  await story.play({ tab, look, reset: () => settle(tab) })
   await tab.close()
   return pictures
 }
@@ -103,7 +106,7 @@ async function compare_with_resets(command, address, story, pictures) {
   await tab.run(count_losses)
   let resets = 0, looks = 0
   async function reset() {
-    await frames_drawn(tab)
+    await settle(tab)
     await command("Browser.crashGpuProcess")
     resets++
     await until("the canvas is lost", async () => await tab.run(() => window.losses) >= resets)

@@ -49,13 +49,18 @@ pub view CoralIcon(kind: Kind) {
     height="96"
     aria-hidden="true"
     key={kind}
-    on.mount={draw_icon(element, kind)}
+    on.mount={keep_drawn(element, kind)}
   ></canvas>
+}
+
+// When the browser's graphics are reset, a canvas comes back blank.
+fn keep_drawn(canvas: HTMLCanvasElement, kind: Kind) {
+  draw_icon(canvas, kind)
+  canvas.on_contextrestored(_ => draw_icon(canvas, kind))
 }
 
 fn draw_icon(canvas: HTMLCanvasElement, kind: Kind) {
   pen = canvas.get_context("2d") else return
-  pen.translate(48, 56)
-  pen.scale(104, 104)
+  pen.set_transform(104, 0, 0, 104, 48, 56)
   draw_coral(pen, kind, 0)
 }
