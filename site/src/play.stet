@@ -31,6 +31,7 @@ var found = saved_dead_ends.open(@dive, @chart.puzzle)
 pub live game = @session.game
 pub live notice = @session.notice
 pub live picked = @session.picked
+pub live signs = @session.signs()
 pub live previewed = @session.previewed()
 pub live forecast = @session.forecast()
 pub live reef = @game.reef()

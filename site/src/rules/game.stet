@@ -114,6 +114,16 @@ pub spec fn Game.moves_without(self, tide: Int) -> [Current] {
   @moves[..tide] + settling(@puzzle.start.after_all(@moves[..tide]), @moves[tide + 1..])
 }
 
+// What the row says would become of a spent tide, if the picked one were pressed again.
+pub type Sign = stays | picked
+
+// The moves whose signs say that they stay.
+pub spec fn staying(moves: [Current], signs: [Sign]) -> [Current] {
+  last = signs.last() else return []
+  earlier = staying(moves, signs[..signs.size - 1])
+  if last == :stays and moves.get(signs.size - 1) is some(move) { earlier + [move] } else { earlier }
+}
+
 // Makes the game what it would have been if the move at this index had never been sent. The later
 // currents are sent again, so one that would now settle nothing is refused, and costs no tide.
 pub fn Game.take_out(edit self, tide: Int) {

@@ -1,6 +1,6 @@
 // A game, with the advice, the preview and the pick that go with it. They're kept in one value so
 // that no handler can change the reef and leave them behind.
-import ./game { Game }
+import ./game { Game, Sign, staying }
 import ./grid { Current }
 import ./hint { Hint, hint_for }
 import ./larvae { Larva, foretells, larvae_of }
@@ -129,6 +129,11 @@ pub fn Session.restart(edit self) {
   self = Session { game: @game }
 }
 
+// How each spent tide shows in the row.
+pub fn Session.signs(self) -> List<Sign> {
+  List.filled_by(@game.moves.size, tide => if @picked == tide { :picked } else { :stays })
+}
+
 // Picks the spent tide at this index, or takes it out if it's picked already, and then returns
 // true.
 pub fn Session.press_tide(edit self, tide: Int) -> Bool {
@@ -144,6 +149,9 @@ pub fn Session.press_tide(edit self, tide: Int) -> Bool {
       and @aims == old @aims
       and @picked == if 0 <= tide < @game.moves.size { some(tide) } else { old @picked }
   }
+
+  // The tides that go are exactly those that showed as about to go.
+  claim if result { @game.moves == staying(old @game.moves, old @signs()) }
 
   if not (0 <= tide < @game.moves.size) { return false }
   if @picked != tide {

@@ -67,3 +67,23 @@ test "a second press takes the tide out, and clears the hint and the previews" {
   expect session.press_tide(0)
   expect session == Session(Game.resume(session.game.puzzle, [:left, :up]))
 }
+
+type Attempt = List<Current> where it.size <= 12
+
+test "taking out any tide of any game leaves just the tides that showed as staying" (
+  chart: u8,
+  currents: Attempt,
+) {
+  var game = Game(atlas.charts[Int(chart) % atlas.charts.size].puzzle)
+  for current in currents { _ = game.play(current) }
+  for tide in 0..game.moves.size {
+    var session = Session(game), promised = List<Current>()
+    _ = session.press_tide(tide)
+    for index, sign in session.signs() {
+      if sign == :stays { promised.push(game.moves[index]) }
+    }
+
+    expect session.press_tide(tide) and session.game.moves == promised
+    expect session.signs().all(sign => sign == :stays)
+  }
+}

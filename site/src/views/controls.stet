@@ -31,7 +31,7 @@ pub view Tides() {
 }
 
 view SpentTide(tide: Int, current: Current) {
-  live is_picked = play.picked == tide
+  live is_picked = play.signs.get(tide) == :picked
 
   <button
     class="plain"
