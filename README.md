@@ -89,6 +89,10 @@ Taking out a tide:
 - The later currents move up in their order, and the reef becomes what it would have been had that
   one never been sent. So a later current that would now settle nothing is refused, as it would have
   been then. It leaves the row too, and costs no tide.
+- Taking out a tide removes exactly the tides that showed as about to go. The picked one is solid
+  red, and each that would go with it is hollow, with a dotted ring. All are struck through. A screen
+  reader hears it of each, and hears from the picked one how many more would go. Pressing one of the
+  others picks that one instead, and the signs go when the pick does.
 - It works during play, after a loss and after a win. It's free, clears any hint or preview, and is
   saved just as Undo is. Undo then takes back the last tide in the row, and doesn't bring it back.
 - If what's left restores the reef, that's a win like any other. A win or a loss shows at once,
@@ -159,6 +163,9 @@ REVIEWS.md has the bugs that have been found there.
   if it's spent, and changes nothing else. Sending a current, Undo, Restart and taking out a tide
   each drop the pick. A hint, a preview and a refused current leave it. That Escape or opening a
   reef drops it is only tested.
+- **What's about to go.** Taking out a tide leaves just the currents whose signs said that they'd
+  stay. Only the picked tide has the sign of a pick, and with no pick, every sign says that its tide
+  stays. That the row draws and words each sign is only tested.
 - **Solutions.** A game accepts each current of its puzzle's solution, and they end in a pearl. That
   rests on the check of rule 6, below.
 - **Hints.** There's one for any reef that isn't restored yet. If it names a current, the game

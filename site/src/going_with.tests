@@ -44,3 +44,16 @@ test "in a won game too, and the signs go when the pick does" {
   press_each(tab, "2 2")
   expect moves(tab) == "up down down" and standing(tab) == "5 of 10, 2 tides left"
 }
+
+test "on a phone, the signs move nothing and need no more room" {
+  set_time_limit(120s)
+  (width, height) = each((320, 568), (568, 320))
+  tab = open_page("/?reef=23")
+  tab.resize(width, height)
+  press_each(tab, "left up right down left right right")
+  parts = css(".stage, .helm, .tides, .tides li, .tides button")
+  unpicked = tab.bounding_boxes(parts)
+  tab.press("4")
+  expect going(tab) == [5, 6, 7] and tab.bounding_boxes(parts) == unpicked
+  expect not tab.overflows_horizontally(css("html"))
+}

@@ -80,6 +80,24 @@
 
 .tides [aria-pressed="true"] svg { stroke-width: 3.5 }
 
+/* One that would go with it is struck through too, but it's hollow, and its ring is dotted. */
+.tides li.spent.going {
+  border-color: transparent;
+  outline: 2px dotted #ff8a8c;
+  outline-offset: -2px;
+  background: none;
+  color: white;
+}
+
+/* This stroke is a border, so that forced colors keep it. */
+.going button::after {
+  content: "";
+  position: absolute;
+  inset: calc(50% - 1px) 0 auto;
+  border-top: 2px solid #ff8a8c;
+  rotate: -45deg;
+}
+
 .currents {
   display: grid;
   grid-template: ". up ." 3.1rem "left down right" 3.1rem / 1fr 1fr 1fr;

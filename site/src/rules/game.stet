@@ -115,13 +115,38 @@ pub spec fn Game.moves_without(self, tide: Int) -> [Current] {
 }
 
 // What the row says would become of a spent tide, if the picked one were pressed again.
-pub type Sign = stays | picked
+pub type Sign = stays | picked | goes_too
 
 // The moves whose signs say that they stay.
 pub spec fn staying(moves: [Current], signs: [Sign]) -> [Current] {
   last = signs.last() else return []
   earlier = staying(moves, signs[..signs.size - 1])
   if last == :stays and moves.get(signs.size - 1) is some(move) { earlier + [move] } else { earlier }
+}
+
+// A sign for each move, while the one at this index is picked.
+pub fn Game.signs_for(self, picked: Int) -> List<Sign> {
+  require 0 <= picked < @moves.size
+  claim result.size == @moves.size and staying(@moves, result) == @moves_without(picked)
+  claim every tide, sign in result { (sign == :picked) == (tide == picked) }
+
+  var signs = List<Sign>(), reef = @puzzle.start
+  for tide, current in @moves {
+    invariant signs.size == tide
+    invariant every index, sign in signs { (sign == :picked) == (index == picked) }
+    invariant if tide <= picked {
+      staying(@moves, signs) == @moves[..tide] and reef == @puzzle.start.after_all(@moves[..tide])
+    } else {
+      staying(@moves, signs) + settling(reef, @moves[tide..]) == @moves_without(picked)
+    }
+
+    proof one_tide_for_each_move(@puzzle.start, @moves[..tide], current)
+    next = if tide == picked { reef } else { reef.after(current) }
+    signs.push(if tide == picked { :picked } else if next == reef { :goes_too } else { :stays })
+    reef = next
+  }
+
+  signs
 }
 
 // Makes the game what it would have been if the move at this index had never been sent. The later

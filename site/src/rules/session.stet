@@ -131,7 +131,14 @@ pub fn Session.restart(edit self) {
 
 // How each spent tide shows in the row.
 pub fn Session.signs(self) -> List<Sign> {
-  List.filled_by(@game.moves.size, tide => if @picked == tide { :picked } else { :stays })
+  claim result.size == @game.moves.size
+  claim every tide, sign in result { (sign == :picked) == (@picked == tide) }
+  claim if @picked is none {
+    every sign in result { sign == :stays }
+  }
+
+  picked = @picked else return List.filled(@game.moves.size, :stays)
+  @game.signs_for(picked)
 }
 
 // Picks the spent tide at this index, or takes it out if it's picked already, and then returns

@@ -1,6 +1,7 @@
 // The row of tides, the four currents, and the tools that take moves back or give help.
 import icons { Icon }
 import ../play
+import ../rules/game { Sign }
 import ../rules/grid { Current }
 
 pub view Arrow(current: Current) {
@@ -19,7 +20,11 @@ pub view Tides() {
     // The row takes the focus if the button that had it goes.
     <ol aria-label="Tides" tabindex="-1">
       for tide in 0..@puzzle.tide_limit() {
-        <li class.spare={tide >= @puzzle.par()} class.spent={tide < play.game.moves.size}>
+        <li
+          class.spare={tide >= @puzzle.par()}
+          class.spent={tide < play.game.moves.size}
+          class.going={play.signs.get(tide) == :goes_too}
+        >
           if play.game.moves.get(tide) is some(current) {
             <SpentTide tide={tide} current={current}/>
           }
@@ -31,18 +36,29 @@ pub view Tides() {
 }
 
 view SpentTide(tide: Int, current: Current) {
-  live is_picked = play.signs.get(tide) == :picked
+  live sign = play.signs.get(tide)
 
   <button
     class="plain"
     aria-label="Tide {tide + 1}, {current.name}"
-    aria-pressed={@is_picked}
-    aria-description={if @is_picked { "Picked. Press again to take it out." }}
+    aria-pressed={@sign == :picked}
+    aria-description={description_of(@sign)}
     on.click={play.press_tide(tide)}
   >
     <Arrow current={current}/>
     <span class="sr-only">{current.name}</span>
   </button>
+}
+
+fn description_of(sign: Sign?) -> Text? {
+  others = play.signs.count(other => other == :goes_too)
+  match try sign {
+    :stays => none
+    :picked if others == 0 => "Picked. Press again to take it out."
+    :picked =>
+      "Picked. Press again to take it out, and {others.with_noun("more tide", "more tides")} with it."
+    :goes_too => "Would go with the picked tide."
+  }
 }
 
 pub view Currents() {

@@ -42,9 +42,9 @@ pub view HelpDialog(on.close) {
         <shortcuts.Sheet commands={keys.listed}/>
         <h3>"Taking out a tide"</h3>
         <p>
-          "Press a spent tide to pick it, and press it again to take it out, even once the game is "
-          "over. The later currents move up, as if you'd never sent it, and any that would then "
-          "settle nothing go too. It's free, but Undo doesn't bring it back."
+          "Press a spent tide to pick it, and again to take it out, even after the game. Later "
+          "currents move up, as if you'd never sent it. Any that would then settle nothing are "
+          "struck through, and go too. It's free, but Undo doesn't bring it back."
         </p>
       </section>
     </div>
