@@ -1,5 +1,5 @@
 // Picking a tide by each kind of press, and what keeps or drops the pick.
-import test_tabs { css, open_blank_tab, wait }
+import test_tabs { css, open_blank_tab, role, wait }
 import ./helpers {
   advice, moves, open_page, outcome, picked, press_each, previewed, send, spent_tide, standing,
 }
@@ -70,6 +70,23 @@ test "a refused current, a preview, a hint, the lookout and closing a dialog all
   expect tab.is_visible("Taking out a tide")
   press_each(tab, "1 escape")
   expect tab.count(css("dialog")) == 0 and moves(tab) == "up" and picked(tab) == "Tide 1, up"
+}
+
+test "an Escape that hides a tooltip drops the pick too, and one that closes a dialog doesn't" {
+  tab = open_page("/?reef=4")
+  press_each(tab, "up left")
+  tab.click("Turn sound off")
+  press_each(tab, "1 escape 1")
+  expect moves(tab) == "up left" and picked(tab) == "Tide 1, up"
+  tab.click("How to play")
+  tab.press("escape")
+  expect tab.count(css("dialog")) == 0 and picked(tab) == "Tide 1, up"
+  tab.hover("Hint")
+  tab.hover("How to play")
+  wait(1s)
+  expect tab.is_visible(role(:tooltip))
+  tab.press("escape")
+  expect not tab.is_visible(role(:tooltip)) and picked(tab) == ""
 }
 
 test "Undo, a reload and opening a reef each drop the pick, even if it's the same reef" {
