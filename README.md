@@ -83,7 +83,8 @@ Taking out a tide:
   number counting from 1, or Enter or Space once Tab has reached it. A held key counts once.
 - Escape, any change to the game, or opening a reef drops the pick, even if it's the reef that's
   already open. A hint, a preview, the lookout and a refused current leave it, and so does an Escape
-  that closes a dialog. A pick changes nothing else, and isn't saved.
+  that closes a dialog. Any other Escape drops it, wherever the pointer and the focus are, even if
+  it also hides a tooltip. A pick changes nothing else, and isn't saved.
 - An outcome that appears while a tide is picked leaves the focus where it is, even once the pick is
   dropped. With nothing picked, its button takes the focus.
 - The later currents move up in their order, and the reef becomes what it would have been had that

@@ -15,7 +15,12 @@ with Speaker = BrowserSpeaker {}
 claim never uses Speaker.play except [sound.ring]
 
 view Page() {
-  <main class="stage dark" on.keydown={keys.press(event)} on.keyup={keys.release(event)}>
+  <main
+    class="stage dark"
+    on.mount={keys.listen_for_escape()}
+    on.keydown={keys.press(event)}
+    on.keyup={keys.release(event)}
+  >
     <title>"{play.chart.name} · Color the Reef Again"</title>
     <Ocean/>
     <Masthead/>

@@ -1,5 +1,5 @@
 // What one Escape does to a pick, wherever the pointer and the focus are.
-import test_tabs { BrowserTab, css, open_blank_tab, wait }
+import test_tabs { BrowserTab, css, open_blank_tab, role, wait }
 import ./helpers { moves, picked, press_each }
 
 with test_tabs
@@ -14,15 +14,16 @@ fn open_with_two_tides() -> BrowserTab {
 }
 
 // One control of each kind, and all that have tooltips.
-const controls: List<Text> = [
-  "Reefs", "Turn sound off", "How to play", "Tide 1, up", "Current down", "Undo", "Lookout",
-]
+fn controls() -> List<Text> {
+  buttons = ["Reefs", "Turn sound off", "How to play", "Tide 1, up", "Current down", "Undo"]
+  buttons.map(name => role(:button, name)) + [role(:switch)]
+}
 
 test "one Escape drops the pick, whichever controls have the pointer and the focus" {
   set_time_limit(120s)
   tab = open_with_two_tides()
-  for pointed in controls {
-    for focused in controls {
+  for pointed in controls() {
+    for focused in controls() {
       tab.press("1")
       tab.hover(css(".board"))
       tab.focus(focused)
@@ -42,9 +43,9 @@ test "in a dialog, one Escape closes it and leaves the pick, even if it's held" 
   tab = open_with_two_tides()
   tab.press("1")
   for opener in ["Reefs", "How to play"] {
-    for pointed in controls {
+    for pointed in controls() {
       tab.hover(pointed)
-      tab.press_in(opener, "enter")
+      tab.press_in(role(:button, opener), "enter")
       wait(400ms)
       expect tab.count(css("dialog")) == 1
       tab.key_down("escape")

@@ -1,4 +1,5 @@
 // The keyboard's shortcuts.
+import browser
 import widgets/shortcuts { Command, Listener }
 import ./play
 import ./rules/grid { Current }
@@ -53,8 +54,20 @@ pub fn press(event: KeyEvent) {
     :hint => play.ask_for_hint()
     :lookout => play.toggle_lookout()
     :tide(index) => play.press_tide(index)
-    :drop_pick => play.drop_pick()
+    :drop_pick => {}  // listen_for_escape has heard it already.
   }
+}
+
+// A tooltip takes the Escape that hides it, so this hears the key on its way in, before any element
+// does. The Escape that closes a dialog leaves the pick, however long it's held.
+pub fn listen_for_escape() {
+  window.on_keydown(
+    event => {
+      if event.key != "Escape" or event.repeat { return }
+      if document.query_selector("dialog[open]") is none { play.drop_pick() }
+    },
+    capture: true,
+  )
 }
 
 // A preview lasts for as long as Shift is held.
