@@ -61,13 +61,10 @@ pub fn press(event: KeyEvent) {
 // A tooltip takes the Escape that hides it, so this hears the key on its way in, before any element
 // does. The Escape that closes a dialog leaves the pick, however long it's held.
 pub fn listen_for_escape() {
-  window.on_keydown(
-    event => {
-      if event.key != "Escape" or event.repeat { return }
-      if document.query_selector("dialog[open]") is none { play.drop_pick() }
-    },
-    capture: true,
-  )
+  window.on_keydown(event => {
+    if event.key != "Escape" or event.repeat { return }
+    if document.query_selector("dialog[open]") is none { play.drop_pick() }
+  }, capture: true)
 }
 
 // A preview lasts for as long as Shift is held.

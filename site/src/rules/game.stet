@@ -121,7 +121,11 @@ pub type Sign = stays | picked | goes_too
 pub spec fn staying(moves: [Current], signs: [Sign]) -> [Current] {
   last = signs.last() else return []
   earlier = staying(moves, signs[..signs.size - 1])
-  if last == :stays and moves.get(signs.size - 1) is some(move) { earlier + [move] } else { earlier }
+  if last == :stays and moves.get(signs.size - 1) is some(move) {
+    earlier + [move]
+  } else {
+    earlier
+  }
 }
 
 // A sign for each move, while the one at this index is picked.

@@ -55,8 +55,7 @@ fn description_of(sign: Sign?) -> Text? {
   match try sign {
     :stays => none
     :picked if others == 0 => "Picked. Press again to take it out."
-    :picked =>
-      "Picked. Press again to take it out, and {others.with_noun("more tide", "more tides")} with it."
+    :picked => "Picked. Press again to take it out, and {others.with_noun("more tide", "more tides")} with it."
     :goes_too => "Would go with the picked tide."
   }
 }
