@@ -1,13 +1,10 @@
 // Games under way, and what a player finds on coming back to them.
-import test_tabs { BrowserTab, open_blank_tab }
-import ./helpers { advice, moves, open_page, outcome, previewed, send, standing, tally, tides_left }
+import test_tabs { open_blank_tab }
+import ./helpers {
+  advice, choose_reef, moves, open_page, outcome, previewed, send, standing, tally, tides_left,
+}
 
 with test_tabs
-
-fn choose_reef(tab: BrowserTab, name: Str) {
-  tab.click("Reefs")
-  tab.click(name)
-}
 
 test "a game outlasts a reload without its hint, and can be undone and won for a pearl" {
   set_time_limit(120s)

@@ -49,6 +49,11 @@ pub fn picked(tab: BrowserTab) -> Text {
   if tab.count(pressed) == 0 { "" } else { tab.name_of(pressed) }
 }
 
+pub fn choose_reef(tab: BrowserTab, name: Str) {
+  tab.click("Reefs")
+  tab.click(name)
+}
+
 pub fn reef_name(tab: BrowserTab) -> Text { tab.texts(css(".title h2")).join("") }
 
 pub fn outcome(tab: BrowserTab) -> List<Text> { tab.texts(css(".outcome h3, .outcome p")) }
