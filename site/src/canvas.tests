@@ -1,6 +1,6 @@
 // Reads the reef back from the canvas's pixels.
 import test_tabs { BrowserTab, TestColor, css, wait }
-import ./helpers { open_page, send, take_out }
+import ./helpers { choose_reef, open_page, send, take_out }
 
 with test_tabs
 
@@ -70,6 +70,18 @@ test "once a tide is taken out, the reef is drawn as the rest would have left it
   send(tab, "up left right up")
   take_out(tab, 1)
   wait(1s)
+  expect drawn_reef(tab) == after_three_tides
+}
+
+test "a game that opens is drawn as it stands, and its tides aren't sent again" {
+  set_time_limit(120s)
+  tab = open_turtle()
+  if each(true, false) { choose_reef(tab, "The Race") }
+  tab.store(:local, "game/17", `{"reef":"17","moves":["left","right","up"]}`)
+  choose_reef(tab, "Old Turtle")
+
+  // That's time for corals to grow, but not for larvae to drift first.
+  wait(600ms)
   expect drawn_reef(tab) == after_three_tides
 }
 
