@@ -61,6 +61,9 @@ A game under way:
 
 - However a reef is opened, it opens where you left it in this browser. Undo takes its currents back
   one by one, and they count towards the tide limit and the pearl.
+- Choosing the reef that's already open, today's included, opens it just as coming from another reef
+  does, with the game and the dead ends that are saved for it. So a won game opens afresh. Closing
+  Reefs without choosing changes nothing.
 - Each charted and daily reef keeps its own game. Of the wild reefs, only the one where a current
   was last sent does. A refused current doesn't count as sent.
 - A lost game is kept, and shows its outcome. A won game isn't. Restart and Try again forget the

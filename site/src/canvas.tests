@@ -80,8 +80,8 @@ test "a game that opens is drawn as it stands, and its tides aren't sent again" 
   tab.store(:local, "game/17", `{"reef":"17","moves":["left","right","up"]}`)
   choose_reef(tab, "Old Turtle")
 
-  // That's time for corals to grow, but not for larvae to drift first.
-  wait(600ms)
+  // In one frame the corals are up, but no larva would have landed.
+  wait(200ms)
   expect drawn_reef(tab) == after_three_tides
 }
 

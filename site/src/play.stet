@@ -28,6 +28,9 @@ pub var chart = @dive.chart()
 var session = Session(saved_games.open(@dive, @chart.puzzle))
 var found = saved_dead_ends.open(@dive, @chart.puzzle)
 
+// The picture tells by this that a game was opened, and not played on.
+pub var openings = 0
+
 pub live game = @session.game
 pub live notice = @session.notice
 pub live picked = @session.picked
@@ -54,7 +57,9 @@ pub fn todays_dive() -> Dive {
 }
 
 pub fn dive_in_the_wild() {
-  router.push(address_of(:wild(Random.below(wild_reef_count))))
+  place = Dive.wild(Random.below(wild_reef_count))
+  reopen_if_open(place)
+  router.push(address_of(place))
 }
 
 pub fn address_of(place: Dive) -> Href { "?reef={place.id()}" }
@@ -72,6 +77,21 @@ task follow_address {
   open_game()
 }
 
+// Going to the reef that's already open leaves follow_address with no change to follow.
+pub fn reopen_if_open(place: Dive) {
+  if place == @dive { open_game() }
+}
+
+// Back and Forward can do that too, since the history may have one reef twice.
+task reopen_on_stepping {
+  restart on @dive
+
+  loop {
+    await Window.wait_for(["popstate"])
+    reopen_if_open(dive_at_address())
+  }
+}
+
 // Back can wake a page that the browser had put aside, whose game may have been played on since.
 task reopen_on_waking {
   loop {
@@ -84,6 +104,7 @@ task reopen_on_waking {
 fn open_game() {
   @session = Session(saved_games.open(@dive, @chart.puzzle))
   @found = saved_dead_ends.open(@dive, @chart.puzzle)
+  @openings += 1
   run_tide.stop()
   note_dead_ends()
 }

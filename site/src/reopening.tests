@@ -28,6 +28,15 @@ test "choosing a reef that's just been won opens it afresh, and keeps its pearl"
   expect tally(tab) == "1 of 24 restored · 1 pearl"
 }
 
+test "a click that opens a reef in a new tab leaves this one's game as it is" {
+  tab = open_page("/?reef=1")
+  send(tab, "down left right")
+  tab.click("Reefs")
+  tab.key_down("ctrl")
+  tab.click("First Light restored, with a pearl")
+  expect moves(tab) == "down left right"
+}
+
 // Of the three kinds of reef, Reefs links to these two. The tests' clock says March 1.
 table Listed | id: Str      | link: Str {
   charted    | "4"          | "Little Arch"

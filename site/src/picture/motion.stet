@@ -41,8 +41,11 @@ pub fn Motion.new(game: Game) -> Motion {
   Motion { start: game.puzzle.start, moves: game.moves, reef: game.reef() }
 }
 
+// Only the sea's color carries over to a game that's just been opened.
+pub fn Motion.open(edit self, game: Game) { self = Motion { ..Motion(game), health: @health } }
+
 pub fn Motion.advance(edit self, game: Game, seconds: F64) {
-  if game.puzzle.start != @start { self = Motion { ..Motion(game), health: @health } }
+  if game.puzzle.start != @start { @open(game) }
 
   if game.moves != @moves { @follow(game) }
   for edit flight in @flights { flight.age += seconds }

@@ -8,22 +8,16 @@ import ./outcome { Pearl }
 import ./sheet { Sheet }
 
 pub view AtlasDialog(on.close) {
-  // Choosing the reef that's already open changes no address, so nothing else would drop its pick.
-  fn choose() {
-    play.drop_pick()
-    on.close()
-  }
-
   <Sheet title="Reefs" on.close={on.close()}>
     <div class="overview">
       <p class="tally">{tally()}</p>
-      <OpenOcean on.choose={choose()}/>
+      <OpenOcean on.choose={on.close()}/>
     </div>
     for zone, name in atlas.zone_names key zone {
       <h3>{name}</h3>
       <ul class="reefs">
         for index in zone * atlas.zone_size..(zone + 1) * atlas.zone_size {
-          <li><ReefLink index={index} on.choose={choose()}/></li>
+          <li><ReefLink index={index} on.choose={on.close()}/></li>
         }
       </ul>
     }
@@ -44,10 +38,10 @@ view OpenOcean(on.choose) {
     if now != @today { @today = now }
   }
 
-  <a class="button" href={play.address_of(@today)} on.click={on.choose()}>
+  <DiveLink dive={@today} class="button" on.choose={on.choose()}>
     <Icon name={if @is_done { icons.circle_check } else { icons.sun }}/>
     if @is_done { "Today's reef, restored" } else { "Today's reef" }
-  </a>
+  </DiveLink>
   <button
     on.click={
       play.dive_in_the_wild()
@@ -77,11 +71,11 @@ view ReefLink(index: ChartIndex, on.choose) {
   live chart = atlas.charts[index]
   live standing = standing_of(index)
 
-  <a
+  <DiveLink
+    dive={@dive}
     class.is-restored={@standing != :bleached}
-    href={play.address_of(@dive)}
     aria-current={if @dive == play.dive { "page" }}
-    on.click={on.choose()}
+    on.choose={on.choose()}
   >
     <Thumbnail reef={@chart.puzzle.start.after_all(logged_way(play.logbook, index) else [])}/>
     <span>{@chart.name}</span>
@@ -93,7 +87,17 @@ view ReefLink(index: ChartIndex, on.choose) {
         <span class="sr-only">"restored, with a pearl"</span>
       }
     }
-  </a>
+  </DiveLink>
+}
+
+view DiveLink(dive: Dive, on.choose, children: view(), ...a) {
+  fn choose(event: PointerEvent) {
+    // With one of these keys held, the browser doesn't follow the link in this tab.
+    if not (event.ctrl or event.meta or event.shift or event.alt) { play.reopen_if_open(dive) }
+    on.choose()
+  }
+
+  <a href={play.address_of(dive)} on.click={choose(event)} ...>children()</a>
 }
 
 view Thumbnail(reef: Reef) {

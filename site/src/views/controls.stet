@@ -52,10 +52,11 @@ view SpentTide(tide: Int, current: Current) {
 
 fn description_of(sign: Sign?) -> Text? {
   others = play.signs.count(other => other == :goes_too)
+  more = others.with_noun("more tide", "more tides")
   match try sign {
     :stays => none
     :picked if others == 0 => "Picked. Press again to take it out."
-    :picked => "Picked. Press again to take it out, and {others.with_noun("more tide", "more tides")} with it."
+    :picked => "Picked. Press again to take it out, and {more} with it."
     :goes_too => "Would go with the picked tide."
   }
 }

@@ -48,10 +48,14 @@ fn name_of(cell: Cell) -> Text {
 
 fn animate(canvas: HTMLCanvasElement) {
   pen = canvas.get_context("2d") else return
-  var sprites = Sprites(), motion = Motion(play.game)
+  var sprites = Sprites(), motion = Motion(play.game), openings = play.openings
   var last_frame = await Window.next_frame()
   loop {
     now = await Window.next_frame()
+    if openings != play.openings {
+      openings = play.openings
+      motion.open(play.game)
+    }
 
     // For someone who asks for less motion, the sea stands still and each change is over at once.
     is_still = Window.matches_media("(prefers-reduced-motion: reduce)")
