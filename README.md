@@ -132,10 +132,10 @@ Dead ends:
   with a pearl forgets that reef's.
 - Each charted and daily reef keeps its own. Of the wild reefs, only the one that keeps its game
   does. One that's still open in another tab goes on showing its own, and saves them again if a
-  current is sent there.
+  current is sent there, even those that a pearl has forgotten meanwhile.
 - Two tabs on one reef both add to what's saved, and each sees the other's on next opening that
-  reef. What a pearl forgot is only saved again if it's found again. Saving a dead end never changes
-  a saved game.
+  reef. What a pearl forgot is only saved again if it's found again, or if a wild reef takes its
+  place back from another, as above. Saving a dead end never changes a saved game.
 - With no room to save, they last while the reef stays open, with no notice.
 - Neither flags nor crosses change which currents are accepted, a hint, the tide limit or a pearl.
 

@@ -1,5 +1,8 @@
 # Reviews
 
+All four bugs below have since been fixed. Of the cases for the owner, a pick now shows each tide
+that would go, and README.md's rules on a wild reef's dead ends agree. The rest stay as they are.
+
 ## 2027-01-09, at d630373
 
 Three bugs, all in the page and none in the rules of play. Each was seen in the built site, in

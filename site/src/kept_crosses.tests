@@ -1,7 +1,7 @@
 // Which dead ends the browser keeps, and what a player finds on coming back to them.
 import test_tabs { BrowserTab, css, open_blank_tab }
 import ./atlas/atlas { charts }
-import ./helpers { advice, crossed, moves, open_page, outcome, send, tides_left }
+import ./helpers { advice, crossed, moves, open_page, outcome, press_each, send, tides_left }
 import ./rules/grid { Current }
 import ./rules/position { Position }
 
@@ -153,6 +153,23 @@ test "a wild reef that's displaced saves no dead end, until a current is sent th
   earlier.reload()
   earlier.click("Undo")
   expect crossed(earlier) == "down"
+}
+
+test "a wild reef saves what a pearl forgot again just if it takes its place back from another" {
+  set_time_limit(120s)
+  is_displaced = each(true, false)
+  (idle, winner) = (open_page("/?reef=wild-44"), open_page("/?reef=wild-44"))
+  press_each(idle, "l down left z z")
+  press_each(winner, "up left right up down")
+  expect not winner.stored_keys(:local).any(key => key.starts_with("dead-end/"))
+  if is_displaced {
+    winner.visit("/?reef=wild-0")
+    winner.press("left")
+  }
+
+  idle.press("down")
+  idle.reload()
+  expect moves(idle) == "down" and crossed(idle).contains("left") == is_displaced
 }
 
 test "a stuck game is a dead end, and so is each position that leads only to it" {
