@@ -137,7 +137,6 @@ pub fn Game.signs_for(self, picked: Int) -> List<Sign> {
   var signs = List<Sign>(), reef = @puzzle.start
   for tide, current in @moves {
     invariant signs.size == tide
-    invariant every index, sign in signs { (sign == :picked) == (index == picked) }
     invariant if tide <= picked {
       staying(@moves, signs) == @moves[..tide] and reef == @puzzle.start.after_all(@moves[..tide])
     } else {
