@@ -21,18 +21,17 @@ fn controls() -> List<Text> {
 
 test "one Escape drops the pick, whichever controls have the pointer and the focus" {
   set_time_limit(120s)
+  pointed = each(controls())
   tab = open_with_two_tides()
-  for pointed in controls() {
-    for focused in controls() {
-      tab.press("1")
-      tab.hover(css(".board"))
-      tab.focus(focused)
-      tab.hover(pointed)
-      wait(400ms)
-      expect picked(tab) == "Tide 1, up"
-      tab.press("escape")
-      expect (pointed, focused, picked(tab)) == (pointed, focused, "")
-    }
+  for focused in controls() {
+    tab.press("1")
+    tab.hover(css(".board"))
+    tab.focus(focused)
+    tab.hover(pointed)
+    wait(400ms)
+    expect picked(tab) == "Tide 1, up"
+    tab.press("escape")
+    expect (focused, picked(tab)) == (focused, "")
   }
 
   expect moves(tab) == "up left"

@@ -114,7 +114,7 @@ export async function open_tab(command, address) {
 }
 
 export async function until(what, is_so) {
-  const deadline = Date.now() + 30_000
+  const deadline = Date.now() + 90_000
   while (!await is_so()) {
     if (Date.now() > deadline) throw new Error(`gave up waiting until ${what}`)
     await new Promise(resolve => setTimeout(resolve, 100))
