@@ -94,9 +94,9 @@ Taking out a tide:
   one never been sent. So a later current that would now settle nothing is refused, as it would have
   been then. It leaves the row too, and costs no tide.
 - Taking out a tide removes exactly the tides that showed as about to go. The picked one is solid
-  red, and each that would go with it is hollow, with a dotted ring. All are struck through. A screen
-  reader hears it of each, and hears from the picked one how many more would go. Pressing one of the
-  others picks that one instead, and the signs go when the pick does.
+  red, and each that would go with it is hollow, with a dotted ring. All are struck through. A
+  screen reader hears it of each, and hears from the picked one how many more would go. Pressing one
+  of the others picks that one instead, and the signs go when the pick does.
 - It works during play, after a loss and after a win. It's free, clears any hint or preview, and is
   saved just as Undo is. Undo then takes back the last tide in the row, and doesn't bring it back.
 - If what's left restores the reef, that's a win like any other. A win or a loss shows at once,

@@ -71,7 +71,8 @@ export async function with_chromium(work) {
 // A tab with nothing saved. It asks for less motion, so one game always gives the same picture.
 export async function open_tab(command, address) {
   const { browserContextId } = await command("Target.createBrowserContext")
-  const { targetId } = await command("Target.createTarget", { url: "about:blank", browserContextId })
+  const target = { url: "about:blank", browserContextId }
+  const { targetId } = await command("Target.createTarget", target)
   const { sessionId } = await command("Target.attachToTarget", { targetId, flatten: true })
   const send = (method, params) => command(method, params, sessionId)
   const tab = {
