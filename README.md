@@ -21,7 +21,7 @@ It's written in Stet, whose pages are experimental. It has only been tried in Ch
 
 ## The rules
 
-From the brief:
+The first six are from the owner's brief, SPEC.md. The rest settle what it leaves open.
 
 1. Every living coral sends a larva to the first bare rock downstream within its kind's range.
 2. New corals join in on the next tide.
@@ -30,114 +30,106 @@ From the brief:
 5. When larvae compete, the one that traveled the shortest distance wins.
 6. Every target comes from a real sequence of currents on that reef.
 
-Where the brief is silent:
+### Playing
 
 - There are four currents, and four kinds with ranges of 1 to 4 spaces. Larvae pass over water and
   corals, and one that loses a race is lost.
 - A kind has reached its marked depth once any one of its corals lives in that row. It may live at
   other depths too.
 - You get one more tide than the shortest way takes. Doing without it earns a pearl.
-- A current that would settle nothing is refused, and costs no tide.
+- A current that would settle nothing is refused. It costs no tide, and doesn't count as sent.
 - If tides and bare rocks remain but all four currents would be refused, the game is lost, and the
   page says "The reef can't spread". If no tide remains either, it says that the tides ran out.
-- Undo and hints are free, and every reef is open from the start.
-- Wild reefs aren't logged, and the daily one goes by your own date.
-- An address that names no reef opens your first unrestored one, or else today's. It's then
-  rewritten to name that reef, so that Back and a reload return to it.
-- An address that names a reef gives the same one for good.
-- The logbook keeps your shortest way for each reef, and the latest one if there's a tie.
-- A logbook entry that can't be read counts for nothing, and never costs another reef its win. Text
-  that isn't a logbook at all is treated as an empty one, with no notice, and the next win moves it
-  to the browser's key "logbook.unread".
-- A hint or a preview goes as soon as the reef changes.
+- Undo, hints and taking out a tide are free, and every reef is open from the start.
+- The reef is always just what the tides in the row make of the starting reef, and it shows that way
+  whenever the browser can draw. After a graphics reset, every picture comes back by itself, even in
+  an open dialog.
+
+### Hints and previews
+
+- A hint or a preview goes as soon as the game changes.
 - A hint's preview lasts just as long as its words. While you preview another current, that one
   shows, and the hint's comes back when you stop.
 - If the pointer, a swipe and Shift preview at once, the latest shows, and each ends only its own.
-  Asking for a hint that names a current ends them all, so that you see it.
-- Whenever the browser can draw, the reef shows as it stands. After its graphics are reset, every
-  picture comes back by itself, even in an open dialog, and the game doesn't change.
-
-A game under way:
-
-- However a reef is opened, it opens where you left it in this browser. Undo takes its currents back
-  one by one, and they count towards the tide limit and the pearl.
-- Choosing the reef that's already open, today's included, opens it just as coming from another reef
-  does, with the game and the dead ends that are saved for it. So a won game opens afresh. Closing
-  Reefs without choosing changes nothing.
-- Each charted and daily reef keeps its own game. Of the wild reefs, only the one where a current
-  was last sent does. A refused current doesn't count as sent.
-- A lost game is kept, and shows its outcome. A won game isn't. Restart and Try again forget the
-  game, and what Undo leaves is kept, even after a win.
-- Hints, notices and previews aren't kept, and opening a game rings no chimes. The address names
-  only the reef, so a shared link gives no moves away.
-- A saved game counts only if the reef would accept each of its currents in turn from the start, and
-  they don't restore it. Any other opens afresh, and costs no other reef its game. A saved game
-  never marks a reef as restored.
-- One tab never changes the game that another is showing, or loses the game of another charted or
-  daily reef. Where two play one reef, the latest change is kept.
-- If there's no room to save a game, play goes on with no notice, and the reef next opens as it was
-  last saved.
-
-Taking out a tide:
-
-- The reef is always just what the tides in the row make of the starting reef.
-- Pressing a spent tide picks it, and pressing it again takes it out. Pressing another spent tide
-  picks that one instead, and an unspent one does nothing. A press is a click, a tap, the tide's
-  number counting from 1, or Enter or Space once Tab has reached it. A held key counts once.
-- Escape, any change to the game, or opening a reef drops the pick, even if it's the reef that's
-  already open. A hint, a preview, the lookout and a refused current leave it, and so does an Escape
-  that closes a dialog. Any other Escape drops it, wherever the pointer and the focus are, even if
-  it also hides a tooltip. A pick changes nothing else, and isn't saved.
-- An outcome that appears while a tide is picked leaves the focus where it is, even once the pick is
-  dropped. With nothing picked, its button takes the focus.
-- The later currents move up in their order, and the reef becomes what it would have been had that
-  one never been sent. So a later current that would now settle nothing is refused, as it would have
-  been then. It leaves the row too, and costs no tide.
-- Taking out a tide removes exactly the tides that showed as about to go. The picked one is solid
-  red, and each that would go with it is hollow, with a dotted ring. All are struck through. A
-  screen reader hears it of each, and hears from the picked one how many more would go. Pressing one
-  of the others picks that one instead, and the signs go when the pick does.
-- It works during play, after a loss and after a win. It's free, clears any hint or preview, and is
-  saved just as Undo is. Undo then takes back the last tide in the row, and doesn't bring it back.
-- If what's left restores the reef, that's a win like any other. A win or a loss shows at once,
-  since no larvae are sent. Taking out a tide never makes a logbook record worse.
-- For finding dead ends, the game stands only where it ends up.
-
-The lookout:
-
-- It's off at first. The switch is remembered in this browser and, like the sound's, is the same in
-  every tab.
-- A bare rock is out of reach if no sequence of currents settles it in the tides left, counting the
-  spare. A mark is out of reach if none leaves its kind in that row. Each is judged alone, so a
-  hopeless game may have nothing out of reach.
-- While it's on and the game isn't over, it flags exactly what's out of reach on the reef as it
-  stands, apart from a mark that already shows as missed. Play goes on.
+  Asking for a hint that names a current ends them all.
 - During play, the advice is the first of these that applies: a hint or a refusal, a missed mark,
   the first flagged mark among the goals, how many rocks are flagged, and that every current that
   would be accepted is crossed.
 
-Dead ends:
+### Taking out a tide
 
+- Pressing a spent tide picks it, and pressing the picked one takes it out, during play or after a
+  win or a loss. An unspent tide does nothing. A press is a click, a tap, the tide's number counting
+  from 1, or Enter or Space once Tab has reached it. A held key counts once.
+- The later currents move up in order, as if that one had never been sent. Any that would now settle
+  nothing leaves the row too. Undo then takes back the last tide in the row, and brings none back.
+- Exactly the tides that showed as about to go are removed. The picked one is solid red, each that
+  would go with it is hollow with a dotted ring, and all are struck through until the pick goes. A
+  screen reader hears it of each, and hears from the picked one how many more would go.
+- If what's left restores the reef, that's a win like any other. A win or a loss shows at once.
+- Any change to the game drops the pick. So does Escape, wherever the pointer and the focus are and
+  even if it hides a tooltip, unless it closes a dialog. A hint, a preview, the lookout and a
+  refused current leave the pick, and the pick itself changes nothing else.
+- An outcome's button takes the focus as it appears, unless a tide is picked. Then the focus stays
+  where it is, even once the pick is dropped.
+
+### The lookout and dead ends
+
+- The lookout is off at first. Its switch is remembered in this browser and, like the sound's, is
+  the same in every tab.
+- A bare rock is out of reach if no sequence of currents settles it in the tides left, counting the
+  spare. A mark is out of reach if none leaves its kind in that row. Each is judged alone, so a
+  hopeless game may have nothing out of reach.
+- While the lookout is on and the game isn't over, it flags exactly what's out of reach, apart from
+  a mark that already shows as missed.
 - A position is the reef as it stands and the tides left, whatever order of currents led there.
-- The player finds that it's a dead end when their game stands there, however briefly, and is lost,
-  has a missed mark or has something flagged. A game that opens there stands there too. A hint that
-  says to undo finds every position that it would take back. A position is also found once it
-  accepts at least one current, and all that it accepts lead to found dead ends.
+- You find that a position is a dead end when your game stands there, however briefly, and is lost,
+  has a missed mark or has something flagged. A game stands where it opens too, but after a tide is
+  taken out, it stands only where it ends up. A hint that says to undo finds every position that it
+  would take back. A position is also found once it accepts at least one current, and all that it
+  accepts lead to found dead ends.
 - An arrow is crossed just when its current would be accepted and leads to a found dead end, with
-  the lookout on or off. It can still be previewed and sent.
-- A crossed current can never lead to a win in time, whatever was saved. A saved dead end that's
-  unreadable, or from which the reef could be restored in time, counts for nothing and costs nothing
-  else.
+  the lookout on or off. It can never lead to a win in time, whatever was saved.
+- Flags and crosses are only advice, so a crossed arrow can still be previewed and sent.
+
+### Opening a reef
+
+- An address that names a reef gives the same one for good. It names only the reef, so a shared link
+  gives no moves away. The daily reef goes by your own date.
+- An address that names no reef opens your first unrestored one, or else today's. It's then
+  rewritten to name that reef, so that Back and a reload return to it.
+- However a reef is opened, it opens with the game and the dead ends that this browser has saved for
+  it, with no hint, notice, preview, pick or chime. That goes for choosing the reef that's already
+  open too, today's included, but closing Reefs without choosing opens nothing.
+- The saved currents count towards the tide limit and the pearl, and Undo takes them back one by
+  one.
+
+### What's saved
+
+- A game is saved after each change, and a lost one opens with its outcome. A won game isn't kept,
+  so it opens afresh, but what Undo or taking out a tide leaves of it is. Restart and Try again
+  forget the game.
 - Found dead ends outlast Undo, Restart, Try again, reloads and a win on the spare tide. Winning
-  with a pearl forgets that reef's.
-- Each charted and daily reef keeps its own. Of the wild reefs, only the one that keeps its game
-  does. One that's still open in another tab goes on showing its own, and saves them again if a
-  current is sent there, even those that a pearl has forgotten meanwhile.
-- Two tabs on one reef both add to what's saved, and each sees the other's on next opening that
-  reef. What a pearl forgot is only saved again if it's found again, or if a wild reef takes its
-  place back from another, as above. Saving a dead end never changes a saved game.
-- With no room to save, they last while the reef stays open, with no notice.
-- Neither flags nor crosses change which currents are accepted, a hint, the tide limit or a pearl.
+  with a pearl forgets that reef's, and they're only saved again if they're found again, apart from
+  the one case in the next rule.
+- Each charted and daily reef keeps its own game and dead ends. Of the wild reefs, only the one
+  where a current was last sent does. Another that's still open in a tab goes on showing its own. If
+  a current is sent there, it takes the place back and saves them again, even the dead ends that a
+  pearl has forgotten meanwhile.
+- One tab never changes the game that another is showing, or loses the game of another charted or
+  daily reef. Where two play one reef, the latest change to the game is kept, and both add to its
+  dead ends. Saving a dead end never changes a saved game.
+- The logbook keeps your shortest way for each charted and daily reef, and the latest one if there's
+  a tie, so nothing makes a record worse. Wild reefs aren't logged, and a saved game never marks a
+  reef as restored.
+- What's saved wrongly counts for nothing, and costs nothing else that's saved. That goes for any
+  game, dead end or logbook entry that can't be read, and for a dead end from which the reef could
+  be restored in time. A saved game opens afresh unless the reef would accept each of its currents
+  in turn from the start, and they don't restore it.
+- Text that isn't a logbook at all is treated as an empty one, with no notice, and the next win
+  moves it to the browser's key "logbook.unread".
+- With no room to save a game or a dead end, play goes on with no notice. They last while the reef
+  stays open, and it next opens as it was last saved.
 
 ## What's proved
 
@@ -239,10 +231,10 @@ lookout's search always finishes. The other proofs don't rule out a hang or a pa
   and compares the window with the same game played with no reset.
 
 The look of the animation isn't tested. The chimes are tested on a fake speaker, so no test hears
-what speaker.stet really plays. The tests' tabs have no back/forward cache, so a page that Back wakes
-from it was only tried by hand. Speed was only measured by hand, in Chromium on a desktop. With
-thousands of dead ends saved, The Cathedral opens in about 0.25 s and a move takes at most about
-60 ms, or 140 ms for the one that earns its pearl.
+what speaker.stet really plays. The tests' tabs have no back/forward cache, so a page that Back
+wakes from it was only tried by hand. Speed was only measured by hand, in Chromium on a desktop.
+With thousands of dead ends saved, The Cathedral opens in about 0.25 s and a move takes at most
+about 60 ms, or 140 ms for the one that earns its pearl.
 
 ## The code
 
