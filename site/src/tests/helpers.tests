@@ -1,6 +1,6 @@
 // Steps that the page tests share.
 import test_tabs { BrowserTab, css, open_blank_tab, wait }
-import ./rules/grid { Current }
+import ../rules/grid { Current }
 
 // Every frame paints the whole canvas, so the tests take few of them.
 pub fn open_page(address: Str) -> BrowserTab {

@@ -1,7 +1,7 @@
 // What the browser's storage holds, and what the page makes of it.
 import json
 import test_tabs { BrowserTab, css, open_blank_tab }
-import ./atlas/atlas { charts }
+import ../atlas/atlas { charts }
 import ./helpers { open_page, reef_name, send, tally }
 
 with test_tabs

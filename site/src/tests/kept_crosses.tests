@@ -1,9 +1,9 @@
 // Which dead ends the browser keeps, and what a player finds on coming back to them.
 import test_tabs { BrowserTab, css, open_blank_tab }
-import ./atlas/atlas { charts }
+import ../atlas/atlas { charts }
 import ./helpers { advice, crossed, moves, open_page, outcome, press_each, send, tides_left }
-import ./rules/grid { Current }
-import ./rules/position { Position }
+import ../rules/grid { Current }
+import ../rules/position { Position }
 
 with test_tabs
 

@@ -1,6 +1,6 @@
 import test_tabs
 import ./helpers { moves, open_page, send, take_out }
-import ./speaker { Speaker }
+import ../speaker { Speaker }
 
 // A tone counts as ringing until it's hushed, so these tests don't depend on how long one lasts.
 type FakeSpeaker { ringing: Int = 0 }
