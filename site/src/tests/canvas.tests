@@ -1,6 +1,6 @@
 // Reads the reef back from the canvas's pixels.
 import test_tabs { BrowserTab, TestColor, css, wait }
-import ./helpers { choose_reef, open_page, send, take_out }
+import ./helpers { choose_reef, open_page, press_each, send, take_out }
 
 with test_tabs
 
@@ -88,7 +88,7 @@ test "a game that opens is drawn as it stands, and its tides aren't sent again" 
 test "with less motion, a tide is drawn in the next frame" {
   tab = open_turtle()
   tab.set_reduced_motion(true)
-  for key in ["left", "right", "up"] { tab.press(key) }
+  press_each(tab, "left right up")
   wait(250ms)
   expect drawn_reef(tab) == after_three_tides
 }

@@ -1,6 +1,8 @@
 import test_tabs
-import ./helpers { moves, open_page, send, take_out }
 import ../speaker { Speaker }
+import ./helpers { moves, open_page, press_each, send, take_out, wait_for_still_water }
+
+with test_tabs, Speaker = FakeSpeaker {}
 
 // A tone counts as ringing until it's hushed, so these tests don't depend on how long one lasts.
 type FakeSpeaker { ringing: Int = 0 }
@@ -10,8 +12,6 @@ FakeSpeaker is Speaker {
 
   fn hush(edit self) { @ringing = 0 }
 }
-
-with test_tabs, Speaker = FakeSpeaker {}
 
 test "each larva that settles rings a chime" {
   tab = open_page("/")
@@ -24,7 +24,7 @@ test "opening a saved game rings no chimes" {
   send(tab, "left down")
   rung = Speaker.ringing
   tab.reload()
-  send(tab, "")
+  wait_for_still_water()
   expect moves(tab) == "left down" and rung > 0 and Speaker.ringing == rung
 }
 
@@ -40,7 +40,7 @@ test "taking out a tide rings nothing, unless what's left is a win" {
 
 test "turning the sound off cuts a win's chimes short" {
   tab = open_page("/")
-  for key in ["down", "left", "right"] { tab.press(key) }
+  press_each(tab, "down left right")
   expect Speaker.ringing > 0
   tab.click("Turn sound off")
   expect Speaker.ringing == 0
@@ -57,7 +57,7 @@ test "nothing rings while the sound is off, and each tide does while it's on" {
     before = Speaker.ringing
     if step != :tide { is_off = not is_off }
     match step {
-      :tide => for key in ["z", "down"] { tab.press(key) }
+      :tide => press_each(tab, "z down")
       :toggle => tab.click(if is_off { "Turn sound off" } else { "Turn sound on" })
       :toggle_in_another_tab => tab.store(:local, "is_muted", "{is_off}")
     }

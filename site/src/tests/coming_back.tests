@@ -1,7 +1,8 @@
 // Games under way, and what a player finds on coming back to them.
-import test_tabs { open_blank_tab }
+import test_tabs
 import ./helpers {
-  advice, choose_reef, moves, open_page, outcome, previewed, send, standing, tally, tides_left,
+  advice, choose_reef, moves, open_page, open_prepared, outcome, press_each, previewed, send,
+  standing, tally, tides_left,
 }
 
 with test_tabs
@@ -150,11 +151,11 @@ test "a saved game that couldn't be under way opens afresh, and costs no other r
     "[",
   )
 
-  tab = open_blank_tab()
-  tab.set_frame_rate(5)
-  tab.store(:local, "game/3", `{"reef":"3","moves":` + bad_moves + "}")
-  tab.store(:local, "game/4", `{"reef":"4","moves":["left"]}`)
-  tab.visit("/?reef=3")
+  tab = open_prepared("/?reef=3", blank => {
+    blank.store(:local, "game/3", `{"reef":"3","moves":` + bad_moves + "}")
+    blank.store(:local, "game/4", `{"reef":"4","moves":["left"]}`)
+  })
+
   expect standing(tab) == "2 of 8, 4 tides left" and tally(tab) == "0 of 24 restored · 0 pearls"
   tab.press("left")
   choose_reef(tab, "Little Arch")
@@ -178,7 +179,7 @@ test "keys that change nothing in one tab don't wipe out another tab's game" {
   set_time_limit(120s)
   (busy, idle) = (open_page("/?reef=3"), open_page("/?reef=3"))
   send(busy, "left down")
-  for key in ["z", "r", "h", "right"] { idle.press(key) }
+  press_each(idle, "z r h right")
   expect moves(idle) == ""
   busy.reload()
   expect moves(busy) == "left down"

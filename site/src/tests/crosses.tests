@@ -1,6 +1,8 @@
 // How the player finds dead ends, and the crosses that they leave on the arrows.
 import test_tabs
-import ./helpers { advice, crossed, moves, open_page, outcome, previewed, send }
+import ./helpers {
+  advice, choose_reef, crossed, moves, open_page, outcome, press_each, previewed, send,
+}
 
 with test_tabs
 
@@ -59,7 +61,7 @@ test "a hint finds each position that it would take back, whatever order of curr
 
 test "a lost game counts even if it's undone before its outcome shows, and outlasts Try again" {
   tab = open_page("/?reef=4")
-  for key in "up down down left up z".words() { tab.press(key) }
+  press_each(tab, "up down down left up z")
   expect crossed(tab) == "up"
   send(tab, "up")
   tab.click("Try again")
@@ -70,12 +72,7 @@ test "a lost game counts even if it's undone before its outcome shows, and outla
 test "a game that opens on a dead end finds it" {
   tab = open_page("/?reef=4")
   tab.store(:local, "game/3", `{"reef":"3","moves":["left","left","left"]}`)
-  if each(true, false) {
-    tab.visit("/?reef=3")
-  } else {
-    tab.click("Reefs")
-    tab.click("The Race")
-  }
+  if each(true, false) { tab.visit("/?reef=3") } else { choose_reef(tab, "The Race") }
 
   tab.click("Undo")
   expect crossed(tab) == "left"

@@ -1,14 +1,12 @@
 // What one Escape does to a pick, wherever the pointer and the focus are.
-import test_tabs { BrowserTab, css, open_blank_tab, role, wait }
-import ./helpers { moves, picked, press_each }
+import test_tabs { BrowserTab, css, role, wait }
+import ./helpers { moves, open_prepared, picked, press_each }
 
 with test_tabs
 
 // These tests wait for many tooltips, and look at no frame.
 fn open_with_two_tides() -> BrowserTab {
-  tab = open_blank_tab()
-  tab.set_frame_rate(1)
-  tab.visit("/?reef=4")
+  tab = open_prepared("/?reef=4", blank => blank.set_frame_rate(1))
   press_each(tab, "up left")
   tab
 }

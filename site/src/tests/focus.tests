@@ -1,6 +1,9 @@
 // Where the focus is when a game ends, which decides what the next Enter or Space does.
 import test_tabs { css, wait }
-import ./helpers { moves, open_page, outcome, picked, press_each, reef_name, spent_tide, standing }
+import ./helpers {
+  moves, open_page, outcome, picked, press_each, reef_name, spent_tide, standing,
+  wait_for_still_water,
+}
 
 with test_tabs
 
@@ -10,7 +13,7 @@ test "a tide that's picked before a loss shows is taken out by the next Enter" {
   tab.focus("Tide 1, up")
   press_each(tab, "up enter")
   expect outcome(tab) == []
-  wait(2s)
+  wait_for_still_water()
   expect outcome(tab)[0] == "The tides ran out"
   expect picked(tab) == "Tide 1, up" and tab.is_focused("Tide 1, up")
   tab.press("enter")
@@ -22,7 +25,7 @@ test "a tide that's picked before a win shows is taken out by the next Space" {
   press_each(tab, "up left up down")
   tab.focus("Tide 1, up")
   press_each(tab, "down space")
-  wait(2s)
+  wait_for_still_water()
   expect outcome(tab)[0] == "Reef restored"
   tab.press("space")
   expect reef_name(tab) == "Little Arch" and moves(tab) == "left up down down"
@@ -34,7 +37,7 @@ test "with nothing picked, Try again takes the focus from a tide" {
   press_each(tab, "up down down left")
   tab.focus("Tide 1, up")
   tab.press("up")
-  wait(2s)
+  wait_for_still_water()
   expect tab.is_focused("Try again")
 }
 
@@ -59,7 +62,7 @@ test "however a game ends under a pick, only the player moves the focus from the
   always(
     () => tab.is_focused(place),
     () => {
-      wait(2s)
+      wait_for_still_water()
 
       // None of these changes the game, though they move the pick and drop it.
       press_each(tab, "h l left 2 escape 1 escape")
@@ -77,7 +80,7 @@ test "however a game ends, its button takes the focus if the pick has been dropp
   press_each(tab, ending.currents)
   tab.focus(spent_tide(1))
   press_each(tab, "enter escape")
-  wait(2s)
+  wait_for_still_water()
   expect tab.is_focused(ending.button)
 }
 
@@ -87,7 +90,7 @@ test "an outcome that comes of taking a tide out takes the focus, though the one
 
   tab = open_page("/?reef={reef}")
   press_each(tab, "{currents} 1")
-  wait(2s)
+  wait_for_still_water()
   tab.press("1")
   expect tab.is_focused(button)
 }

@@ -1,5 +1,5 @@
 import test_tabs { css }
-import ./helpers { advice, moves, open_page, previewed, send }
+import ./helpers { advice, follow_hints, moves, open_page, previewed, send }
 
 with test_tabs
 
@@ -62,12 +62,7 @@ test "a hint's preview lasts just as long as its words, and gives way to the pla
 
 test "hints alone restore the last and largest reef" {
   tab = open_page("/?reef=24")
-  for _ in 0..7 {
-    tab.click("Hint")
-    tab.click(css(".aimed"))
-  }
-
-  send(tab, "")
+  follow_hints(tab, 7)
   expect tab.is_visible("Reef restored") and tab.is_disabled("Hint")
 }
 

@@ -1,12 +1,12 @@
 // Keys, drags and touches.
 import test_tabs { css }
-import ./helpers { moves, open_page }
+import ./helpers { moves, open_page, press_each }
 
 with test_tabs
 
 test "the arrow keys send currents, Z undoes and R restarts" {
   tab = open_page("/")
-  for key in ["right", "down", "left"] { tab.press(key) }
+  press_each(tab, "right down left")
   expect moves(tab) == "right down left"
   tab.press("z")
   expect moves(tab) == "right down"

@@ -1,6 +1,9 @@
 // Going from reef to reef, each way that a game can end, and what's remembered.
-import test_tabs { BrowserTab, css, open_blank_tab, wait }
-import ./helpers { advice, moves, open_page, outcome, reef_name, send, tides_left }
+import test_tabs { css, wait }
+import ./helpers {
+  advice, choose_reef, covered, follow_hints, moves, open_page, open_prepared, outcome, reef_name,
+  send, tally, tides_left,
+}
 
 with test_tabs
 
@@ -10,7 +13,7 @@ test "a restored reef leads to the next, which starts afresh" {
   expect outcome(tab) == ["Reef restored", "A pearl, for taking only 3 tides."]
   tab.press("enter")
   expect reef_name(tab) == "Stepping Stones" and tab.address() == "/?reef=2"
-  expect moves(tab) == "" and tab.texts(css(".cover strong")) == ["1 of 6"]
+  expect moves(tab) == "" and covered(tab) == "1 of 6"
 }
 
 test "a player who comes back picks up at the first reef that they haven't restored" {
@@ -86,16 +89,14 @@ test "a reef that can't spread is a lost game, which is kept until Try again" {
 }
 
 test "an address or a logbook that makes no sense opens the first reef" {
-  tab = open_blank_tab()
-  tab.store(:local, "logbook", "not a logbook")
-  tab.visit("/?reef=99")
+  tab = open_prepared("/?reef=99", blank => blank.store(:local, "logbook", "not a logbook"))
   expect reef_name(tab) == "First Light"
 }
 
 test "the list of reefs opens any of them" {
   tab = open_page("/")
+  expect tally(tab) == "0 of 24 restored · 0 pearls"
   tab.click("Reefs")
-  expect tab.texts(css(".tally")) == ["0 of 24 restored · 0 pearls"]
   expect tab.texts(css("[aria-current]")) == ["First Light"]
   tab.click("The Whale")
   expect reef_name(tab) == "The Whale" and tab.count(css("dialog")) == 0
@@ -106,8 +107,8 @@ test "the list shows what's restored, and a slower replay doesn't lose a pearl" 
   tab = open_page("/?reef=3")
   send(tab, "left down down left")
   tab.visit("/?reef=3")
+  expect tally(tab) == "1 of 24 restored · 0 pearls"
   tab.click("Reefs")
-  expect tab.texts(css(".tally")) == ["1 of 24 restored · 0 pearls"]
   expect tab.count(css(".is-restored .brain")) == 5
     and tab.count(css(".is-restored .staghorn")) == 3
   tab.click("Close")
@@ -115,43 +116,30 @@ test "the list shows what's restored, and a slower replay doesn't lose a pearl" 
   send(tab, "left down left")
   tab.click("Restart")
   send(tab, "left down down left")
+  expect tally(tab) == "1 of 24 restored · 1 pearl"
   tab.click("Reefs")
-  expect tab.texts(css(".tally")) == ["1 of 24 restored · 1 pearl"]
   expect tab.texts(css(".is-restored")) == ["The Race restored, with a pearl"]
 }
 
 test "a game that's lost isn't logged, and keys don't reach the reef through a dialog" {
   tab = open_page("/?reef=3")
   send(tab, "left left left down")
+  expect tally(tab) == "0 of 24 restored · 0 pearls"
   tab.click("Reefs")
-  expect tab.texts(css(".tally")) == ["0 of 24 restored · 0 pearls"]
   tab.press("r")
   tab.press("escape")
   expect moves(tab) == "left left left down"
 }
 
-fn follow_hints(tab: BrowserTab, tides: Int) {
-  for _ in 0..tides {
-    tab.click("Hint")
-    tab.click(css(".aimed"))
-  }
-
-  send(tab, "")
-}
-
 test "today's reef goes by the player's own date, and is remembered" {
   // The test's clock says 09:00 UTC on March 1, which is still February in Honolulu.
-  tab = open_blank_tab()
-  tab.set_time_zone("Pacific/Honolulu")
-  tab.set_frame_rate(5)
-  tab.visit("/")
-  tab.click("Reefs")
-  tab.click("Today's reef")
+  tab = open_prepared("/", blank => blank.set_time_zone("Pacific/Honolulu"))
+  choose_reef(tab, "Today's reef")
   expect reef_name(tab) == "February 28, 2027"
   follow_hints(tab, 6)
+  expect tally(tab) == "0 of 24 restored · 0 pearls"
   tab.click("Reefs")
   expect tab.is_visible("Today's reef, restored")
-  expect tab.texts(css(".tally")) == ["0 of 24 restored · 0 pearls"]
 }
 
 test "today's reef changes in a tab that's left open overnight" {
@@ -161,15 +149,13 @@ test "today's reef changes in a tab that's left open overnight" {
   tab.hide()
   wait(24h)
   tab.show()
-  tab.click("Reefs")
-  tab.click("Today's reef")
+  choose_reef(tab, "Today's reef")
   expect reef_name(tab) == "March 2, 2027"
 }
 
 test "a wild reef is the same after a reload, and leads to another" {
   tab = open_page("/")
-  tab.click("Reefs")
-  tab.click("A wild reef")
+  choose_reef(tab, "A wild reef")
   (name, goals) = (reef_name(tab), tab.texts(css(".goals li")))
   expect name.starts_with("Wild Reef ")
   tab.reload()
@@ -189,7 +175,7 @@ test "a shared address opens its pinned reef, where a way that worked still does
   tab = open_page("/?reef={id}")
   send(tab, way)
   expect reef_name(tab) == name and tab.is_visible("Reef restored")
-  expect tab.texts(css(".cover strong")) == ["{rocks} of {rocks}"]
+  expect covered(tab) == "{rocks} of {rocks}"
 }
 
 test "two tabs that play at once both keep their reefs" {
@@ -200,6 +186,5 @@ test "two tabs that play at once both keep their reefs" {
     second.press(other)
   }
 
-  first.click("Reefs")
-  expect first.texts(css(".tally")) == ["2 of 24 restored · 2 pearls"]
+  expect tally(first) == "2 of 24 restored · 2 pearls"
 }

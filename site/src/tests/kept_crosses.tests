@@ -1,19 +1,14 @@
 // Which dead ends the browser keeps, and what a player finds on coming back to them.
-import test_tabs { BrowserTab, css, open_blank_tab }
+import test_tabs { css }
 import ../atlas/atlas { charts }
-import ./helpers { advice, crossed, moves, open_page, outcome, press_each, send, tides_left }
 import ../rules/grid { Current }
 import ../rules/position { Position }
+import ./helpers {
+  advice, choose_reef, crossed, find_by_hint, follow_hints, moves, open_page, open_prepared,
+  outcome, press_each, send, tides_left, undo_on_hint,
+}
 
 with test_tabs
-
-// Sends currents that lose the reef, and takes the last one back once a hint has said so.
-fn find_by_hint(tab: BrowserTab, currents: Str) {
-  send(tab, currents)
-  tab.click("Hint")
-  expect advice(tab) == "It can't be restored from here. Undo 1 tide."
-  tab.click("Undo")
-}
 
 test "what the lookout and a hint found on The Cathedral outlasts a reload" {
   set_time_limit(120s)
@@ -79,8 +74,7 @@ test "each day's reef keeps its own dead ends" {
   set_time_limit(120s)
   tab = open_page("/?reef=2028-02-29")
   find_by_hint(tab, "right")
-  tab.click("Reefs")
-  tab.click("Today's reef")
+  choose_reef(tab, "Today's reef")
   expect crossed(tab) == ""
   tab.back()
   expect crossed(tab) == "right"
@@ -144,7 +138,7 @@ test "a wild reef that's displaced saves no dead end, until a current is sent th
   (earlier, later) = (open_page("/?reef=wild-44"), open_page("/?reef=wild-0"))
   send(earlier, "down")
   send(later, "left")
-  find_by_hint(earlier, "")
+  undo_on_hint(earlier)
   expect crossed(earlier) == "down" and earlier.stored_keys(:local) == ["game/wild"]
   later.reload()
   expect moves(later) == "left"
@@ -193,23 +187,16 @@ fn endings(here: Position) -> List<Position> {
 // The test's tabs are too slow to store The Cathedral's thousands, which dead_ends.tests tries.
 test "with every ending of a reef saved, even its wins, the lookout and hints lead to its pearl" {
   set_time_limit(120s)
-  tab = open_blank_tab()
-  for position in Set.of(endings(Position { reef: charts[3].puzzle.start, tides_left: 5 })) {
-    tab.store(:local, "dead-end/4/{position.name()}", "")
-  }
+  saved = Set.of(endings(Position { reef: charts[3].puzzle.start, tides_left: 5 }))
+  tab = open_prepared("/?reef=4", blank => {
+    for position in saved { blank.store(:local, "dead-end/4/{position.name()}", "") }
+  })
 
-  tab.set_frame_rate(5)
-  tab.visit("/?reef=4")
   tab.press("l")
   send(tab, "up")
   expect crossed(tab) == "down right"
   tab.click("Undo")
-  for _ in 0..4 {
-    tab.click("Hint")
-    tab.click(css(".aimed:not(.crossed)"))
-  }
-
-  send(tab, "")
+  follow_hints(tab, 4)
   expect outcome(tab) == ["Reef restored", "A pearl, for taking only 4 tides."]
   expect tab.stored_keys(:local) == ["is_lookout_on", "logbook"]
 }

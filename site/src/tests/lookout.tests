@@ -1,6 +1,6 @@
 // The lookout's switch, and what the page says of its flags.
 import test_tabs { BrowserTab, css }
-import ./helpers { advice, moves, open_page, outcome, send }
+import ./helpers { advice, moves, open_page, outcome, press_each, send }
 
 with test_tabs
 
@@ -67,7 +67,7 @@ test "the lookout works with no room to save, and with no notice" {
   tab.press("l")
   crowded = tab.screen()
   tab.set_storage_full(false)
-  for key in ["l", "l"] { tab.press(key) }
+  press_each(tab, "l l")
   expect flagged_goals(tab) == ["Brain coral"] and tab.screen() == crowded
 }
 

@@ -1,7 +1,8 @@
 // Picking a tide by each kind of press, and what keeps or drops the pick.
-import test_tabs { css, open_blank_tab, role, wait }
+import test_tabs { css, role, wait }
 import ./helpers {
-  advice, moves, open_page, outcome, picked, press_each, previewed, send, spent_tide, standing,
+  advice, choose_reef, moves, open_page, open_prepared, outcome, picked, press_each, previewed,
+  send, spent_tide, standing,
 }
 
 with test_tabs
@@ -97,8 +98,7 @@ test "Undo, a reload and opening a reef each drop the pick, even if it's the sam
     "undo" => tab.press("z")
     "reload" => tab.reload()
     name => {
-      tab.click("Reefs")
-      tab.click(name)
+      choose_reef(tab, name)
       if name == "The Race" { tab.back() }
     }
   }
@@ -159,12 +159,13 @@ test "Tab reaches each spent tide, which says its number, its current and whethe
 test "on a phone, taps take a tide out, and neither spent tides nor a pick need more room" {
   set_time_limit(120s)
   (width, height) = each((320, 568), (360, 640), (568, 320))
-  tab = open_blank_tab()
-  tab.set_frame_rate(2)
-  tab.add_touch_screen()
-  tab.visit("/?reef=24")
+  tab = open_prepared("/?reef=24", blank => {
+    blank.set_frame_rate(2)
+    blank.add_touch_screen()
+  })
+
   tab.resize(width, height)
-  press_each(tab, "right")
+  tab.press("right")
   tab.tap(spent_tide(1))
   expect picked(tab) == "Tide 1, right" and not tab.overflows_horizontally(css("html"))
   expect tab.bounding_box(spent_tide(1)) == tab.bounding_box(css(".tides .spent"))

@@ -1,19 +1,19 @@
 import test_tabs { css }
-import ./helpers { advice, open_page, send, tides_left }
+import ./helpers { advice, covered, moves, open_page, send, tides_left }
 
 with test_tabs
 
 test "the goals and the tides follow the game to its end" {
   tab = open_page("/")
   expect tab.texts(css(".goal")) == ["Brain coral range 1 to 4 m", "Staghorn range 2 to 2 m"]
-  expect tab.texts(css(".cover strong")) == ["2 of 12"]
+  expect covered(tab) == "2 of 12"
   expect tides_left(tab) == "4 tides left"
   expect tab.count(css(".tides li")) == 4 and tab.count(css(".tides .spare")) == 1
 
   send(tab, "down left")
   expect tab.texts(css(".goal .sr-only")) == ["reached", "reached"]
-  expect tab.texts(css(".cover strong")) == ["8 of 12"]
-  expect tab.texts(css(".tides .spent")) == ["down", "left"]
+  expect covered(tab) == "8 of 12"
+  expect moves(tab) == "down left"
   expect tides_left(tab) == "2 tides left"
 
   send(tab, "right")
@@ -34,9 +34,9 @@ test "Undo takes back one tide, and Restart takes back all" {
   expect tab.is_disabled("Undo") and tab.is_disabled("Restart")
   send(tab, "left right down")
   tab.click("Undo")
-  expect tab.texts(css(".cover strong")) == ["6 of 12"] and not tab.is_visible("Reef restored")
+  expect covered(tab) == "6 of 12" and not tab.is_visible("Reef restored")
   tab.click("Restart")
-  expect tab.texts(css(".cover strong")) == ["2 of 12"] and tides_left(tab) == "4 tides left"
+  expect covered(tab) == "2 of 12" and tides_left(tab) == "4 tides left"
 }
 
 test "a second click on the last current does nothing" {

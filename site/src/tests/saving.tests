@@ -1,17 +1,13 @@
 // What the browser's storage holds, and what the page makes of it.
 import json
-import test_tabs { BrowserTab, css, open_blank_tab }
+import test_tabs { BrowserTab, css }
 import ../atlas/atlas { charts }
-import ./helpers { open_page, reef_name, send, tally }
+import ./helpers { open_page, open_prepared, reef_name, send, tally }
 
 with test_tabs
 
 fn open_with_logbook(address: Str, saved: Str) -> BrowserTab {
-  tab = open_blank_tab()
-  tab.store(:local, "logbook", saved)
-  tab.set_frame_rate(5)
-  tab.visit(address)
-  tab
+  open_prepared(address, blank => blank.store(:local, "logbook", saved))
 }
 
 test "a win is saved under its reef's id, in the order that it was played" {
@@ -63,8 +59,8 @@ test "a reef can be restored when there's no room to save it" {
 test "a saved way that doesn't restore its reef counts for nothing, and a real win replaces it" {
   tab = open_with_logbook("/", `{"best":{"1":["down"],"2027-03-01":[]}}`)
   expect reef_name(tab) == "First Light"
+  expect tally(tab) == "0 of 24 restored · 0 pearls"
   tab.click("Reefs")
-  expect tab.texts(css(".tally")) == ["0 of 24 restored · 0 pearls"]
   expect tab.texts(css(".overview a")) == ["Today's reef"]
   tab.click("Close")
 
@@ -76,8 +72,7 @@ test "a saved way that doesn't restore its reef counts for nothing, and a real w
 test "a saved way that takes too many tides counts for nothing" {
   extra_tides = `,"up"`.repeat(each(2, 50_000))
   tab = open_with_logbook("/", `{"best":{"1":["down","left","right"` + extra_tides + `]}}`)
-  tab.click("Reefs")
-  expect tab.texts(css(".tally")) == ["0 of 24 restored · 0 pearls"]
+  expect tally(tab) == "0 of 24 restored · 0 pearls"
 }
 
 test "entries that can't be read cost no other reef its win, now or after the next one" {

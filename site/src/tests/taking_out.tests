@@ -1,8 +1,8 @@
 // What becomes of a game when a tide is taken out of it.
-import test_tabs { css }
+import test_tabs
 import ./helpers {
-  advice, crossed, moves, open_page, outcome, picked, send, spent_tide, standing, take_out, tally,
-  tides_left,
+  advice, crossed, moves, open_page, outcome, picked, press_each, send, spent_tide, standing,
+  take_out, tally, tides_left,
 }
 
 with test_tabs
@@ -42,7 +42,7 @@ test "a lost game can become a win, whose pearl forgets the reef's dead ends" {
 
 test "a win can become a loss, which shows at once and is kept, and the win stays logged" {
   tab = open_page("/?reef=5")
-  for key in "left up left right up".words() { tab.press(key) }
+  press_each(tab, "left up left right up")
   logbook = tab.stored(:local, "logbook")
   expect outcome(tab) == [] and logbook is not none
   take_out(tab, 1)
