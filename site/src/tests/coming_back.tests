@@ -1,9 +1,6 @@
 // Games under way, and what a player finds on coming back to them.
 import test_tabs
-import ./helpers {
-  advice, choose_reef, moves, open_page, open_prepared, outcome, press_each, previewed, send,
-  standing, tally, tides_left,
-}
+import ./helpers { advice, choose_reef, moves, open_page, open_prepared, outcome, press_each, previewed, send, standing, tally, tides_left }
 
 with test_tabs
 

@@ -1,8 +1,6 @@
 // How the player finds dead ends, and the crosses that they leave on the arrows.
 import test_tabs
-import ./helpers {
-  advice, choose_reef, crossed, moves, open_page, outcome, press_each, previewed, send,
-}
+import ./helpers { advice, choose_reef, crossed, moves, open_page, outcome, press_each, previewed, send }
 
 with test_tabs
 

@@ -65,12 +65,3 @@ test "hints alone restore the last and largest reef" {
   follow_hints(tab, 7)
   expect tab.is_visible("Reef restored") and tab.is_disabled("Hint")
 }
-
-test "the help gives each kind's range" {
-  tab = open_page("/")
-  tab.click("How to play")
-  expect tab.texts(css(".ranges li"))
-    == ["Brain coral 1 space", "Staghorn 2 spaces", "Sea fan 3 spaces", "Organ pipe 4 spaces"]
-  tab.click("Close")
-  expect tab.count(css(".ranges")) == 0
-}

@@ -1,9 +1,6 @@
 // Going from reef to reef, each way that a game can end, and what's remembered.
 import test_tabs { css, wait }
-import ./helpers {
-  advice, choose_reef, covered, follow_hints, moves, open_page, open_prepared, outcome, reef_name,
-  send, tally, tides_left,
-}
+import ./helpers { advice, choose_reef, covered, follow_hints, moves, open_page, open_prepared, outcome, reef_name, send, tally, tides_left }
 
 with test_tabs
 

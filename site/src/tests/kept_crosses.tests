@@ -3,10 +3,7 @@ import test_tabs { css }
 import ../atlas/atlas { charts }
 import ../rules/grid { Current }
 import ../rules/position { Position }
-import ./helpers {
-  advice, choose_reef, crossed, find_by_hint, follow_hints, moves, open_page, open_prepared,
-  outcome, press_each, send, tides_left, undo_on_hint,
-}
+import ./helpers { advice, choose_reef, crossed, find_by_hint, follow_hints, moves, open_page, open_prepared, outcome, press_each, send, tides_left, undo_on_hint }
 
 with test_tabs
 

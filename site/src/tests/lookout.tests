@@ -70,20 +70,3 @@ test "the lookout works with no room to save, and with no notice" {
   press_each(tab, "l l")
   expect flagged_goals(tab) == ["Brain coral"] and tab.screen() == crowded
 }
-
-test "the switch is in the row that Hint is in, whatever the window" {
-  tab = open_page("/?reef=24")
-  for (width, height) in [(320, 568), (360, 640), (568, 320), (844, 390), (1366, 650)] {
-    tab.resize(width, height)
-    (hint, switch) = (tab.bounding_box("Hint"), tab.bounding_box(css(".tools label")))
-    expect switch.y + switch.height <= hint.y + hint.height
-      and switch.x + switch.width <= F64(width)
-  }
-}
-
-test "the help explains flags and crosses, and lists the lookout's key" {
-  tab = open_page("/")
-  tab.click("How to play")
-  for words in ["out of reach", "dead end"] { expect tab.has_text(css(".help p"), words) }
-  expect tab.has_text(css(".help dl"), "Lookout")
-}

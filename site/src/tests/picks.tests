@@ -1,24 +1,14 @@
-// Picking a tide by each kind of press, and what keeps or drops the pick.
-import test_tabs { css, role, wait }
+// Picking a tide: each kind of press, the signs of what would go, what drops the pick, and where
+// the focus is meanwhile. taking_out.tests has what becomes of the game.
+import test_tabs { BrowserTab, css, role, wait }
 import ./helpers {
   advice, choose_reef, moves, open_page, open_prepared, outcome, picked, press_each, previewed,
-  send, spent_tide, standing,
+  reef_name, send, spent_tide, standing, wait_for_still_water,
 }
 
 with test_tabs
 
-test "a number key takes a tide out of a lost game, and Undo doesn't bring it back" {
-  tab = open_page("/?reef=4")
-  send(tab, "up down down left up")
-  expect outcome(tab)[0] == "The tides ran out"
-  press_each(tab, "1 1")
-  expect tab.is_visible("Current left") and outcome(tab) == []
-  expect moves(tab) == "down down left up" and standing(tab) == "8 of 10, 1 tide left"
-  tab.reload()
-  expect moves(tab) == "down down left up" and standing(tab) == "8 of 10, 1 tide left"
-  tab.click("Undo")
-  expect moves(tab) == "down down left" and standing(tab) == "6 of 10, 2 tides left"
-}
+// Pressing a tide.
 
 test "another spent tide moves the pick, Escape drops it, and an unspent tide does nothing" {
   set_time_limit(120s)
@@ -46,64 +36,6 @@ test "each tide of the longest game has its number key" {
 
   press_each(tab, "9 0 ctrl+8")
   expect picked(tab) == "Tide 8, down"
-}
-
-test "sending a current drops the pick, and a hint stays until a tide is taken out" {
-  tab = open_page("/?reef=4")
-  send(tab, "up left")
-  tab.press("1")
-  expect picked(tab) == "Tide 1, up"
-  send(tab, "up")
-  expect picked(tab) == ""
-  tab.click("Hint")
-  expect advice(tab) == "Try sending the current down."
-  tab.press("1")
-  expect advice(tab) == "Try sending the current down." and previewed(tab) == "down"
-  tab.press("1")
-  expect advice(tab) == "" and previewed(tab) == ""
-  expect moves(tab) == "left up" and standing(tab) == "6 of 10, 3 tides left"
-}
-
-test "a refused current, a preview, a hint, the lookout and closing a dialog all leave the pick" {
-  tab = open_page("/?reef=4")
-  press_each(tab, "up 1 up shift+left h l")
-  tab.click("How to play")
-  expect tab.is_visible("Taking out a tide")
-  press_each(tab, "1 escape")
-  expect tab.count(css("dialog")) == 0 and moves(tab) == "up" and picked(tab) == "Tide 1, up"
-}
-
-test "an Escape that hides a tooltip drops the pick too, and one that closes a dialog doesn't" {
-  tab = open_page("/?reef=4")
-  press_each(tab, "up left")
-  tab.click("Turn sound off")
-  press_each(tab, "1 escape 1")
-  expect moves(tab) == "up left" and picked(tab) == "Tide 1, up"
-  tab.click("How to play")
-  tab.press("escape")
-  expect tab.count(css("dialog")) == 0 and picked(tab) == "Tide 1, up"
-  tab.hover("Hint")
-  tab.hover("How to play")
-  wait(1s)
-  expect tab.is_visible(role(:tooltip))
-  tab.press("escape")
-  expect not tab.is_visible(role(:tooltip)) and picked(tab) == ""
-}
-
-test "Undo, a reload and opening a reef each drop the pick, even if it's the same reef" {
-  set_time_limit(120s)
-  tab = open_page("/?reef=4")
-  press_each(tab, "up left 1")
-  match each("undo", "reload", "Little Arch", "The Race") {
-    "undo" => tab.press("z")
-    "reload" => tab.reload()
-    name => {
-      choose_reef(tab, name)
-      if name == "The Race" { tab.back() }
-    }
-  }
-
-  expect moves(tab).starts_with("up") and picked(tab) == ""
 }
 
 test "a double click is two presses" {
@@ -174,4 +106,274 @@ test "on a phone, taps take a tide out, and neither spent tides nor a pick need 
   wait(1s)
   expect moves(tab) == ""
   expect heights == [".tides", ".stage"].map(part => tab.bounding_box(css(part)).height)
+}
+
+// The later tides that would go with the picked one.
+
+fn description(tab: BrowserTab, number: Int) -> Text {
+  tab.attribute(spent_tide(number), "aria-description") else ""
+}
+
+// The numbers of the tides that show as going with the picked one, which a screen reader has to
+// hear of too.
+fn going(tab: BrowserTab) -> List<Int> {
+  spent = List.filled_by(tab.count(css(".tides .spent")), index => index + 1)
+  seen = spent.filter(number => tab.count(css(".tides li:nth-child({number}).going")) > 0)
+  expect seen
+    == spent.filter(number => description(tab, number) == "Would go with the picked tide.")
+  seen
+}
+
+test "each later tide that would go with the picked one shows that, and just those go" {
+  set_time_limit(120s)
+  tab = open_page("/?reef=23")
+  press_each(tab, "left up right down left right right up 4")
+  expect picked(tab) == "Tide 4, down" and going(tab) == [5, 6, 7, 8]
+  expect description(tab, 4) == "Picked. Press again to take it out, and 4 more tides with it."
+  tab.press("5")
+  expect picked(tab) == "Tide 5, left" and going(tab) == []
+  expect description(tab, 5) == "Picked. Press again to take it out."
+  tab.press("6")
+  expect picked(tab) == "Tide 6, right" and going(tab) == [8]
+  expect description(tab, 6) == "Picked. Press again to take it out, and 1 more tide with it."
+  tab.press("6")
+  expect moves(tab) == "left up right down left right" and standing(tab) == "16 of 33, 2 tides left"
+  expect picked(tab) == "" and going(tab) == []
+}
+
+test "in a won game too, and the signs go when the pick does" {
+  tab = open_page("/?reef=4")
+  press_each(tab, "up left down up down 2")
+  expect picked(tab) == "Tide 2, left" and going(tab) == [4]
+  tab.press("escape")
+  expect picked(tab) == "" and going(tab) == []
+  press_each(tab, "2 2")
+  expect moves(tab) == "up down down" and standing(tab) == "5 of 10, 2 tides left"
+}
+
+test "on a phone, the signs move nothing and need no more room" {
+  set_time_limit(120s)
+  (width, height) = each((320, 568), (568, 320))
+  tab = open_page("/?reef=23")
+  tab.resize(width, height)
+  press_each(tab, "left up right down left right right")
+  parts = css(".stage, .helm, .tides, .tides li, .tides button")
+  unpicked = tab.bounding_boxes(parts)
+  tab.press("4")
+  expect going(tab) == [5, 6, 7] and tab.bounding_boxes(parts) == unpicked
+  expect not tab.overflows_horizontally(css("html"))
+}
+
+// What keeps the pick, and what drops it.
+
+test "sending a current drops the pick, and a hint stays until a tide is taken out" {
+  tab = open_page("/?reef=4")
+  send(tab, "up left")
+  tab.press("1")
+  expect picked(tab) == "Tide 1, up"
+  send(tab, "up")
+  expect picked(tab) == ""
+  tab.click("Hint")
+  expect advice(tab) == "Try sending the current down."
+  tab.press("1")
+  expect advice(tab) == "Try sending the current down." and previewed(tab) == "down"
+  tab.press("1")
+  expect advice(tab) == "" and previewed(tab) == ""
+  expect moves(tab) == "left up" and standing(tab) == "6 of 10, 3 tides left"
+}
+
+test "a refused current, a preview, a hint, the lookout and closing a dialog all leave the pick" {
+  tab = open_page("/?reef=4")
+  press_each(tab, "up 1 up shift+left h l")
+  tab.click("How to play")
+  expect tab.is_visible("Taking out a tide")
+  press_each(tab, "1 escape")
+  expect tab.count(css("dialog")) == 0 and moves(tab) == "up" and picked(tab) == "Tide 1, up"
+}
+
+test "Undo, a reload and opening a reef each drop the pick, even if it's the same reef" {
+  set_time_limit(120s)
+  tab = open_page("/?reef=4")
+  press_each(tab, "up left 1")
+  match each("undo", "reload", "Little Arch", "The Race") {
+    "undo" => tab.press("z")
+    "reload" => tab.reload()
+    name => {
+      choose_reef(tab, name)
+      if name == "The Race" { tab.back() }
+    }
+  }
+
+  expect moves(tab).starts_with("up") and picked(tab) == ""
+}
+
+test "a pick in one tab doesn't touch another's game, and a tide that's taken out is the latest change" {
+  set_time_limit(120s)
+  (first, second) = (open_page("/?reef=4"), open_page("/?reef=4"))
+  send(first, "up left")
+  send(second, "down")
+  first.click(spent_tide(1))
+  second.reload()
+  expect moves(second) == "down" and picked(second) == ""
+  first.click(spent_tide(1))
+  expect moves(second) == "down"
+  second.reload()
+  expect moves(second) == "left"
+}
+
+test "an Escape that hides a tooltip drops the pick too, and one that closes a dialog doesn't" {
+  tab = open_page("/?reef=4")
+  press_each(tab, "up left")
+  tab.click("Turn sound off")
+  press_each(tab, "1 escape 1")
+  expect moves(tab) == "up left" and picked(tab) == "Tide 1, up"
+  tab.click("How to play")
+  tab.press("escape")
+  expect tab.count(css("dialog")) == 0 and picked(tab) == "Tide 1, up"
+  tab.hover("Hint")
+  tab.hover("How to play")
+  wait(1s)
+  expect tab.is_visible(role(:tooltip))
+  tab.press("escape")
+  expect not tab.is_visible(role(:tooltip)) and picked(tab) == ""
+}
+
+// These tests wait for many tooltips, and look at no frame.
+fn open_with_two_tides() -> BrowserTab {
+  tab = open_prepared("/?reef=4", blank => blank.set_frame_rate(1))
+  press_each(tab, "up left")
+  tab
+}
+
+// One control of each kind, and all that have tooltips.
+fn controls() -> List<Text> {
+  buttons = ["Reefs", "Turn sound off", "How to play", "Tide 1, up", "Current down", "Undo"]
+  buttons.map(name => role(:button, name)) + [role(:switch)]
+}
+
+test "one Escape drops the pick, whichever controls have the pointer and the focus" {
+  set_time_limit(120s)
+  pointed = each(controls())
+  tab = open_with_two_tides()
+  for focused in controls() {
+    tab.press("1")
+    tab.hover(css(".board"))
+    tab.focus(focused)
+    tab.hover(pointed)
+    wait(400ms)
+    expect picked(tab) == "Tide 1, up"
+    tab.press("escape")
+    expect (focused, picked(tab)) == (focused, "")
+  }
+
+  expect moves(tab) == "up left"
+}
+
+test "in a dialog, one Escape closes it and leaves the pick, even if it's held" {
+  set_time_limit(120s)
+  tab = open_with_two_tides()
+  tab.press("1")
+  for opener in ["Reefs", "How to play"] {
+    for pointed in controls() {
+      tab.hover(pointed)
+      tab.press_in(role(:button, opener), "enter")
+      wait(400ms)
+      expect tab.count(css("dialog")) == 1
+      tab.key_down("escape")
+      expect (opener, pointed, tab.count(css("dialog"))) == (opener, pointed, 0)
+      for _ in 0..2 { tab.key_repeat("escape") }
+      tab.key_up("escape")
+      expect picked(tab) == "Tide 1, up"
+    }
+  }
+}
+
+// Where the focus is when a game ends, which decides what the next Enter or Space does.
+
+test "a tide that's picked before a loss shows is taken out by the next Enter" {
+  tab = open_page("/?reef=4")
+  press_each(tab, "up down down left")
+  tab.focus("Tide 1, up")
+  press_each(tab, "up enter")
+  expect outcome(tab) == []
+  wait_for_still_water()
+  expect outcome(tab)[0] == "The tides ran out"
+  expect picked(tab) == "Tide 1, up" and tab.is_focused("Tide 1, up")
+  tab.press("enter")
+  expect moves(tab) == "down down left up" and standing(tab) == "8 of 10, 1 tide left"
+}
+
+test "a tide that's picked before a win shows is taken out by the next Space" {
+  tab = open_page("/?reef=4")
+  press_each(tab, "up left up down")
+  tab.focus("Tide 1, up")
+  press_each(tab, "down space")
+  wait_for_still_water()
+  expect outcome(tab)[0] == "Reef restored"
+  tab.press("space")
+  expect reef_name(tab) == "Little Arch" and moves(tab) == "left up down down"
+  expect outcome(tab) == ["Reef restored", "A pearl, for taking only 4 tides."]
+}
+
+test "with nothing picked, Try again takes the focus from a tide" {
+  tab = open_page("/?reef=4")
+  press_each(tab, "up down down left")
+  tab.focus("Tide 1, up")
+  tab.press("up")
+  wait_for_still_water()
+  expect tab.is_focused("Try again")
+}
+
+// Each way that a game can end, which between them have each of the outcome's buttons.
+table Ending | reef: Str | currents: Str             | button: Str {
+  won        | "4"       | "up left up down down"    | "Next reef"
+  won_wild   | "wild-0"  | "left right left down up" | "Find a wild reef"
+  ran_out    | "4"       | "up down down left up"    | "Try again"
+  misplaced  | "3"       | "left left left down"     | "Try again"
+  stuck      | "wild-44" | "up left up down right"   | "Try again"
+}
+
+test "however a game ends under a pick, only the player moves the focus from then on" {
+  set_time_limit(120s)
+  ending = each(Ending.all)
+  place = each(spent_tide(1), css(".tools button", text: "Undo"))
+  tab = open_page("/?reef={ending.reef}")
+  press_each(tab, ending.currents)
+  tab.focus(place)
+  tab.press("1")
+  expect not tab.is_visible(ending.button)
+  always(
+    () => tab.is_focused(place),
+    () => {
+      wait_for_still_water()
+
+      // None of these changes the game, though they move the pick and drop it.
+      press_each(tab, "h l left 2 escape 1 escape")
+      wait(1s)
+    },
+  )
+
+  expect tab.is_visible(ending.button) and moves(tab) == ending.currents
+}
+
+test "however a game ends, its button takes the focus if the pick has been dropped by then" {
+  set_time_limit(120s)
+  ending = each(Ending.all)
+  tab = open_page("/?reef={ending.reef}")
+  press_each(tab, ending.currents)
+  tab.focus(spent_tide(1))
+  press_each(tab, "enter escape")
+  wait_for_still_water()
+  expect tab.is_focused(ending.button)
+}
+
+test "an outcome that comes of taking a tide out takes the focus, though the one before didn't" {
+  (reef, currents, button) =
+    each(("3", "left left down left", "Next reef"), ("5", "left up left right up", "Try again"))
+
+  tab = open_page("/?reef={reef}")
+  press_each(tab, "{currents} 1")
+  wait_for_still_water()
+  tab.press("1")
+  expect tab.is_focused(button)
 }

@@ -1,9 +1,6 @@
 // Opening the reef that's already open.
 import test_tabs { BrowserTab, css }
-import ./helpers {
-  choose_reef, crossed, moves, open_page, outcome, picked, press_each, previewed, send, standing,
-  tally,
-}
+import ./helpers { choose_reef, crossed, moves, open_page, outcome, picked, press_each, previewed, send, standing, tally }
 
 with test_tabs
 

@@ -102,16 +102,15 @@ test "like Undo, it doesn't displace another wild reef where a current was sent 
   expect moves(earlier) == "right" and moves(later) == "up"
 }
 
-test "a pick in one tab doesn't touch another's game, and a tide that's taken out is the latest change" {
-  set_time_limit(120s)
-  (first, second) = (open_page("/?reef=4"), open_page("/?reef=4"))
-  send(first, "up left")
-  send(second, "down")
-  first.click(spent_tide(1))
-  second.reload()
-  expect moves(second) == "down" and picked(second) == ""
-  first.click(spent_tide(1))
-  expect moves(second) == "down"
-  second.reload()
-  expect moves(second) == "left"
+test "a number key takes a tide out of a lost game, and Undo doesn't bring it back" {
+  tab = open_page("/?reef=4")
+  send(tab, "up down down left up")
+  expect outcome(tab)[0] == "The tides ran out"
+  press_each(tab, "1 1")
+  expect tab.is_visible("Current left") and outcome(tab) == []
+  expect moves(tab) == "down down left up" and standing(tab) == "8 of 10, 1 tide left"
+  tab.reload()
+  expect moves(tab) == "down down left up" and standing(tab) == "8 of 10, 1 tide left"
+  tab.click("Undo")
+  expect moves(tab) == "down down left" and standing(tab) == "6 of 10, 2 tides left"
 }
