@@ -1,3 +1,4 @@
+// What a hint says and previews, and how long it lasts.
 import test_tabs { css }
 import ./helpers { advice, follow_hints, moves, open_page, previewed, send }
 

@@ -1,10 +1,7 @@
 // Picking a tide: each kind of press, the signs of what would go, what drops the pick, and where
 // the focus is meanwhile. taking_out.tests has what becomes of the game.
 import test_tabs { BrowserTab, css, role, wait }
-import ./helpers {
-  advice, choose_reef, moves, open_page, open_prepared, outcome, picked, press_each, previewed,
-  reef_name, send, spent_tide, standing, wait_for_still_water,
-}
+import ./helpers { advice, choose_reef, moves, open_page, open_prepared, outcome, picked, press_each, previewed, reef_name, send, spent_tide, standing, wait_for_still_water }
 
 with test_tabs
 

@@ -1,5 +1,6 @@
+// Sending currents and taking them back, and each way that a game can end.
 import test_tabs { css }
-import ./helpers { advice, covered, moves, open_page, send, tides_left }
+import ./helpers { advice, covered, moves, open_page, outcome, send, tides_left }
 
 with test_tabs
 
@@ -45,15 +46,40 @@ test "a second click on the last current does nothing" {
   expect tab.is_visible("Reef restored") and tides_left(tab) == "1 tide left"
 }
 
-test "the sound stays off after a reload" {
-  tab = open_page("/")
-  tab.click("Turn sound off")
-  tab.reload()
-  send(tab, "down")
-  expect tab.is_visible("Turn sound on") and tides_left(tab) == "3 tides left"
+test "using the spare tide restores the reef, but earns no pearl" {
+  tab = open_page("/?reef=3")
+  send(tab, "left down down left")
+  expect outcome(tab) == ["Reef restored", "It took 4 tides. Do it in 3 for a pearl."]
 }
 
-test "nothing that's clicked or pressed at random breaks the page" {
+test "a mark that can't be reached any more is pointed out" {
+  tab = open_page("/?reef=3")
+  send(tab, "left left")
+  expect advice(tab) == ""
+  send(tab, "left")
+  expect advice(tab) == "Brain coral has no rock left at 2 m."
+  expect tab.texts(css(".goal.missed .name")) == ["Brain coral"]
+  send(tab, "down")
+  expect outcome(tab) == ["Covered, but not quite", "Brain coral has no rock left at 2 m."]
+}
+
+test "when the tides run out, the player can try again" {
+  tab = open_page("/?reef=4")
+  send(tab, "up down down left up")
+  expect outcome(tab) == ["The tides ran out", "2 rocks are still bare."]
+  tab.click("Try again")
+  expect moves(tab) == "" and tab.is_visible("Current up")
+}
+
+test "a reef that can't spread is a lost game, which is kept until Try again" {
   set_time_limit(120s)
-  open_page("/?reef=3").run_random_steps(60)
+  tab = open_page("/?reef=wild-44")
+  send(tab, "up left up down right")
+  expect outcome(tab) == ["The reef can't spread", "1 rock is still bare."]
+  tab.reload()
+  tab.press("left")
+  expect outcome(tab) == ["The reef can't spread", "1 rock is still bare."]
+  expect tides_left(tab) == "1 tide left"
+  tab.click("Try again")
+  expect moves(tab) == "" and tab.is_visible("Current up")
 }

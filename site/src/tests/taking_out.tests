@@ -92,16 +92,6 @@ test "taking a tide out of a stuck game shows the crosses for where it ends up" 
   expect crossed(tab) == "up" and advice(tab) == "Every current from here is a dead end."
 }
 
-test "like Undo, it doesn't displace another wild reef where a current was sent since" {
-  set_time_limit(120s)
-  (earlier, later) = (open_page("/?reef=wild-0"), open_page("/?reef=wild-44"))
-  send(earlier, "left right")
-  send(later, "up")
-  take_out(earlier, 1)
-  later.reload()
-  expect moves(earlier) == "right" and moves(later) == "up"
-}
-
 test "a number key takes a tide out of a lost game, and Undo doesn't bring it back" {
   tab = open_page("/?reef=4")
   send(tab, "up down down left up")

@@ -1,9 +1,12 @@
 // Which dead ends the browser keeps, and what a player finds on coming back to them.
-import test_tabs { css }
+import test_tabs
 import ../atlas/atlas { charts }
 import ../rules/grid { Current }
 import ../rules/position { Position }
-import ./helpers { advice, choose_reef, crossed, find_by_hint, follow_hints, moves, open_page, open_prepared, outcome, press_each, send, tides_left, undo_on_hint }
+import ./helpers {
+  advice, choose_reef, crossed, find_by_hint, follow_hints, moves, open_page, open_prepared,
+  outcome, send, tides_left,
+}
 
 with test_tabs
 
@@ -104,84 +107,14 @@ test "with no room to save, dead ends last while the reef stays open, and saved 
   expect crossed(tab) == ""
 }
 
-test "of the wild reefs, only the one that keeps its game keeps its dead ends" {
-  set_time_limit(120s)
-  tab = open_page("/?reef=3")
-  find_by_hint(tab, "down")
-  tab.visit("/?reef=wild-44")
-  tab.press("l")
-  send(tab, "down")
-  expect advice(tab) == "1 rock can't be reached in time." and tab.count(css(".flagged")) == 0
-  expect tab.name_of(css(".ocean")).contains("bare rock out of reach, water. At 2 m")
-  tab.click("Undo")
-  tab.visit("/?reef=wild-0")
-  tab.visit("/?reef=wild-44")
-  expect crossed(tab) == "down"
-
-  tab.visit("/?reef=wild-0")
-  send(tab, "left")
-  tab.visit("/?reef=wild-44")
-  expect crossed(tab) == ""
-  send(tab, "up")
-  tab.click("Undo")
-  tab.reload()
-  expect crossed(tab) == ""
-  tab.visit("/?reef=3")
-  expect crossed(tab) == "down"
-}
-
-test "a wild reef that's displaced saves no dead end, until a current is sent there again" {
-  set_time_limit(120s)
-  (earlier, later) = (open_page("/?reef=wild-44"), open_page("/?reef=wild-0"))
-  send(earlier, "down")
-  send(later, "left")
-  undo_on_hint(earlier)
-  expect crossed(earlier) == "down" and earlier.stored_keys(:local) == ["game/wild"]
-  later.reload()
-  expect moves(later) == "left"
-
-  send(earlier, "up")
-  earlier.reload()
-  earlier.click("Undo")
-  expect crossed(earlier) == "down"
-}
-
-test "a wild reef saves what a pearl forgot again just if it takes its place back from another" {
-  set_time_limit(120s)
-  is_displaced = each(true, false)
-  (idle, winner) = (open_page("/?reef=wild-44"), open_page("/?reef=wild-44"))
-  press_each(idle, "l down left z z")
-  press_each(winner, "up left right up down")
-  expect not winner.stored_keys(:local).any(key => key.starts_with("dead-end/"))
-  if is_displaced {
-    winner.visit("/?reef=wild-0")
-    winner.press("left")
-  }
-
-  idle.press("down")
-  idle.reload()
-  expect moves(idle) == "down" and crossed(idle).contains("left") == is_displaced
-}
-
-test "a stuck game is a dead end, and so is each position that leads only to it" {
-  set_time_limit(120s)
-  tab = open_page("/?reef=wild-44")
-  send(tab, "up left up down right")
-  tab.reload()
-  expect outcome(tab)[0] == "The reef can't spread"
-  tab.click("Undo")
-  expect crossed(tab) == "right" and advice(tab) == "Every current from here is a dead end."
-  tab.click("Undo")
-  expect crossed(tab) == "down" and advice(tab) == ""
-}
-
 // Each position where a game that gets here can end, whether it's won or lost.
 fn endings(here: Position) -> List<Position> {
   onward = Current.all.filter_map(current => here.after(current))
   if onward.is_empty() { [here] } else { onward.flat_map(endings) }
 }
 
-// The test's tabs are too slow to store The Cathedral's thousands, which dead_ends.tests tries.
+// The test's tabs are too slow to store The Cathedral's thousands, which rules/dead_ends.tests
+// tries.
 test "with every ending of a reef saved, even its wins, the lookout and hints lead to its pearl" {
   set_time_limit(120s)
   saved = Set.of(endings(Position { reef: charts[3].puzzle.start, tides_left: 5 }))

@@ -1,8 +1,8 @@
-// What the browser's storage holds, and what the page makes of it.
+// Which wins the browser keeps, and what the page makes of them.
 import json
 import test_tabs { BrowserTab, css }
 import ../atlas/atlas { charts }
-import ./helpers { open_page, open_prepared, reef_name, send, tally }
+import ./helpers { moves, open_page, open_prepared, reef_name, send, tally }
 
 with test_tabs
 
@@ -97,4 +97,43 @@ test "text that isn't a logbook counts as an empty one, and the next win sets it
   send(tab, "down left right")
   expect tab.stored(:local, "logbook") == some(`{"best":{"1":["down","left","right"]}}`)
   expect tab.stored(:local, "logbook.unread") == some(saved)
+}
+
+test "the list shows what's restored, and a slower replay doesn't lose a pearl" {
+  tab = open_page("/?reef=3")
+  send(tab, "left down down left")
+  tab.visit("/?reef=3")
+  expect tally(tab) == "1 of 24 restored · 0 pearls"
+  tab.click("Reefs")
+  expect tab.count(css(".is-restored .brain")) == 5
+    and tab.count(css(".is-restored .staghorn")) == 3
+  tab.click("Close")
+
+  send(tab, "left down left")
+  tab.click("Restart")
+  send(tab, "left down down left")
+  expect tally(tab) == "1 of 24 restored · 1 pearl"
+  tab.click("Reefs")
+  expect tab.texts(css(".is-restored")) == ["The Race restored, with a pearl"]
+}
+
+test "a game that's lost isn't logged, and keys don't reach the reef through a dialog" {
+  tab = open_page("/?reef=3")
+  send(tab, "left left left down")
+  expect tally(tab) == "0 of 24 restored · 0 pearls"
+  tab.click("Reefs")
+  tab.press("r")
+  tab.press("escape")
+  expect moves(tab) == "left left left down"
+}
+
+test "two tabs that play at once both keep their reefs" {
+  first = open_page("/?reef=1")
+  second = open_page("/?reef=2")
+  for (one, other) in [("down", "up"), ("left", "right"), ("right", "right")] {
+    first.press(one)
+    second.press(other)
+  }
+
+  expect tally(first) == "2 of 24 restored · 2 pearls"
 }

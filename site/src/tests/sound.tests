@@ -1,6 +1,7 @@
+// When the chimes ring, on a fake speaker.
 import test_tabs
 import ../speaker { Speaker }
-import ./helpers { moves, open_page, press_each, send, take_out, wait_for_still_water }
+import ./helpers { moves, open_page, press_each, send, take_out, tides_left, wait_for_still_water }
 
 with test_tabs, Speaker = FakeSpeaker {}
 
@@ -65,4 +66,12 @@ test "nothing rings while the sound is off, and each tide does while it's on" {
     added = if step == :tide { 2 } else { 0 }
     expect Speaker.ringing == if is_off { 0 } else { before + added }
   }
+}
+
+test "the sound stays off after a reload" {
+  tab = open_page("/")
+  tab.click("Turn sound off")
+  tab.reload()
+  send(tab, "down")
+  expect tab.is_visible("Turn sound on") and tides_left(tab) == "3 tides left"
 }

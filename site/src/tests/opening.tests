@@ -1,6 +1,9 @@
-// Going from reef to reef, each way that a game can end, and what's remembered.
-import test_tabs { css, wait }
-import ./helpers { advice, choose_reef, covered, follow_hints, moves, open_page, open_prepared, outcome, reef_name, send, tally, tides_left }
+// Which reef opens, by the address, Reefs, Back or a reload, even if it's already open.
+import test_tabs { BrowserTab, css, wait }
+import ./helpers {
+  choose_reef, covered, crossed, follow_hints, moves, open_page, open_prepared, outcome, picked,
+  press_each, previewed, reef_name, send, standing, tally,
+}
 
 with test_tabs
 
@@ -47,44 +50,6 @@ test "naming the first reef in the address adds no step for Back" {
   expect reef_name(tab) == "The Race"
 }
 
-test "using the spare tide restores the reef, but earns no pearl" {
-  tab = open_page("/?reef=3")
-  send(tab, "left down down left")
-  expect outcome(tab) == ["Reef restored", "It took 4 tides. Do it in 3 for a pearl."]
-}
-
-test "a mark that can't be reached any more is pointed out" {
-  tab = open_page("/?reef=3")
-  send(tab, "left left")
-  expect advice(tab) == ""
-  send(tab, "left")
-  expect advice(tab) == "Brain coral has no rock left at 2 m."
-  expect tab.texts(css(".goal.missed .name")) == ["Brain coral"]
-  send(tab, "down")
-  expect outcome(tab) == ["Covered, but not quite", "Brain coral has no rock left at 2 m."]
-}
-
-test "when the tides run out, the player can try again" {
-  tab = open_page("/?reef=4")
-  send(tab, "up down down left up")
-  expect outcome(tab) == ["The tides ran out", "2 rocks are still bare."]
-  tab.click("Try again")
-  expect moves(tab) == "" and tab.is_visible("Current up")
-}
-
-test "a reef that can't spread is a lost game, which is kept until Try again" {
-  set_time_limit(120s)
-  tab = open_page("/?reef=wild-44")
-  send(tab, "up left up down right")
-  expect outcome(tab) == ["The reef can't spread", "1 rock is still bare."]
-  tab.reload()
-  tab.press("left")
-  expect outcome(tab) == ["The reef can't spread", "1 rock is still bare."]
-  expect tides_left(tab) == "1 tide left"
-  tab.click("Try again")
-  expect moves(tab) == "" and tab.is_visible("Current up")
-}
-
 test "an address or a logbook that makes no sense opens the first reef" {
   tab = open_prepared("/?reef=99", blank => blank.store(:local, "logbook", "not a logbook"))
   expect reef_name(tab) == "First Light"
@@ -98,34 +63,6 @@ test "the list of reefs opens any of them" {
   tab.click("The Whale")
   expect reef_name(tab) == "The Whale" and tab.count(css("dialog")) == 0
   expect tab.texts(css(".caption")) == ["The Deep · 23 of 24"]
-}
-
-test "the list shows what's restored, and a slower replay doesn't lose a pearl" {
-  tab = open_page("/?reef=3")
-  send(tab, "left down down left")
-  tab.visit("/?reef=3")
-  expect tally(tab) == "1 of 24 restored · 0 pearls"
-  tab.click("Reefs")
-  expect tab.count(css(".is-restored .brain")) == 5
-    and tab.count(css(".is-restored .staghorn")) == 3
-  tab.click("Close")
-
-  send(tab, "left down left")
-  tab.click("Restart")
-  send(tab, "left down down left")
-  expect tally(tab) == "1 of 24 restored · 1 pearl"
-  tab.click("Reefs")
-  expect tab.texts(css(".is-restored")) == ["The Race restored, with a pearl"]
-}
-
-test "a game that's lost isn't logged, and keys don't reach the reef through a dialog" {
-  tab = open_page("/?reef=3")
-  send(tab, "left left left down")
-  expect tally(tab) == "0 of 24 restored · 0 pearls"
-  tab.click("Reefs")
-  tab.press("r")
-  tab.press("escape")
-  expect moves(tab) == "left left left down"
 }
 
 test "today's reef goes by the player's own date, and is remembered" {
@@ -175,13 +112,83 @@ test "a shared address opens its pinned reef, where a way that worked still does
   expect covered(tab) == "{rocks} of {rocks}"
 }
 
-test "two tabs that play at once both keep their reefs" {
-  first = open_page("/?reef=1")
-  second = open_page("/?reef=2")
-  for (one, other) in [("down", "up"), ("left", "right"), ("right", "right")] {
-    first.press(one)
-    second.press(other)
-  }
+test "choosing the open reef finds another tab's game and dead ends, and closing Reefs doesn't" {
+  set_time_limit(120s)
+  (first, second) = (open_page("/?reef=4"), open_page("/?reef=4"))
+  send(second, "up down down left up")
+  second.click("Undo")
+  first.click("Reefs")
+  first.click("Close")
+  expect moves(first) == ""
+  choose_reef(first, "Little Arch")
+  expect moves(first) == "up down down left" and standing(first) == "7 of 10, 1 tide left"
+  expect crossed(first) == "up"
+}
 
-  expect tally(first) == "2 of 24 restored · 2 pearls"
+test "choosing a reef that's just been won opens it afresh, and keeps its pearl" {
+  tab = open_page("/?reef=1")
+  send(tab, "down left right")
+  choose_reef(tab, "First Light restored, with a pearl")
+  expect moves(tab) == "" and standing(tab) == "2 of 12, 4 tides left" and outcome(tab) == []
+  expect tally(tab) == "1 of 24 restored · 1 pearl"
+}
+
+test "a click that opens a reef in a new tab leaves this one's game as it is" {
+  tab = open_page("/?reef=1")
+  send(tab, "down left right")
+  tab.click("Reefs")
+  tab.key_down("ctrl")
+  tab.click("First Light restored, with a pearl")
+  expect moves(tab) == "down left right"
+}
+
+// Of the three kinds of reef, Reefs links to these two. The tests' clock says March 1.
+table Listed | id: Str      | link: Str {
+  charted    | "4"          | "Little Arch"
+  daily      | "2027-03-01" | "Today's reef"
+}
+
+type Way = chosen | by_another_reef | back_from_another_reef | back_from_another_address | reload
+
+fn take_way(tab: BrowserTab, way: Way, reef: Listed) {
+  match way {
+    :chosen => choose_reef(tab, reef.link)
+    :by_another_reef => for name in ["The Race", reef.link] { choose_reef(tab, name) }
+    :back_from_another_reef => {
+      choose_reef(tab, "The Race")
+      tab.back()
+    }
+    :back_from_another_address => tab.back()
+    :reload => tab.reload()
+  }
+}
+
+// All that a player is told of a reef and its game.
+fn all_that_shows(tab: BrowserTab) -> List<Text> {
+  [
+    tab.texts(css(".panel")).join(""),
+    tab.name_of(css(".ocean")),
+    crossed(tab),
+    picked(tab),
+    previewed(tab),
+  ]
+}
+
+test "however a reef is opened, it shows just what a new tab would" {
+  set_time_limit(120s)
+  (reef, way) = (each(Listed.all), each(Way.all))
+
+  // This leaves two addresses for the one reef in the tab's history.
+  tab = open_page("/?reef={reef.id}&from=a-friend")
+  choose_reef(tab, reef.link)
+  press_each(tab, "left h 1")
+
+  // Another tab saves a different game, and the dead ends that a hint finds on the way.
+  other = open_page("/?reef={reef.id}")
+  press_each(other, "r up down down left up right h z")
+  other.reload()
+  expect crossed(other) != "" and moves(other) != moves(tab)
+
+  take_way(tab, way, reef)
+  expect all_that_shows(tab) == all_that_shows(other)
 }

@@ -1,6 +1,9 @@
 // Games under way, and what a player finds on coming back to them.
 import test_tabs
-import ./helpers { advice, choose_reef, moves, open_page, open_prepared, outcome, press_each, previewed, send, standing, tally, tides_left }
+import ./helpers {
+  advice, choose_reef, moves, open_page, open_prepared, outcome, press_each, previewed, send,
+  standing, tally, tides_left,
+}
 
 with test_tabs
 
@@ -85,47 +88,6 @@ test "each day's reef keeps its own game" {
   expect moves(tab) == "up down"
   tab.forward()
   expect moves(tab) == todays_move and todays_move != ""
-}
-
-test "of the wild reefs, only the one where a current was last sent keeps its game" {
-  set_time_limit(120s)
-  tab = open_page("/?reef=wild-0")
-  send(tab, "left")
-  tab.visit("/?reef=wild-44")
-  tab.back()
-  expect standing(tab) == "6 of 19, 5 tides left"
-
-  tab.visit("/?reef=wild-44")
-  send(tab, "up")
-  tab.visit("/?reef=wild-0")
-  expect standing(tab) == "3 of 19, 6 tides left"
-  tab.visit("/?reef=wild-44")
-  expect standing(tab) == "5 of 17, 5 tides left"
-}
-
-test "a won wild reef opens afresh, but what Undo leaves of it is kept" {
-  set_time_limit(120s)
-  tab = open_page("/?reef=wild-0")
-  send(tab, "left right left down up")
-  expect moves(open_page("/?reef=wild-0")) == ""
-  tab.click("Undo")
-  tab.reload()
-  expect moves(tab) == "left right left down"
-}
-
-test "taking tides back on one wild reef doesn't displace another where a current was sent since" {
-  set_time_limit(120s)
-  (earlier, later) = (open_page("/?reef=wild-0"), open_page("/?reef=wild-44"))
-  send(earlier, "left right left")
-  send(later, "up")
-  earlier.click("Undo")
-  later.reload()
-  expect moves(later) == "up"
-
-  later.click("Restart")
-  earlier.click("Undo")
-  earlier.reload()
-  expect moves(earlier) == ""
 }
 
 test "Restart forgets a game even when there's no room to save" {

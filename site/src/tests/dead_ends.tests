@@ -1,6 +1,8 @@
 // How the player finds dead ends, and the crosses that they leave on the arrows.
 import test_tabs
-import ./helpers { advice, choose_reef, crossed, moves, open_page, outcome, press_each, previewed, send }
+import ./helpers {
+  advice, choose_reef, crossed, moves, open_page, outcome, press_each, previewed, send,
+}
 
 with test_tabs
 
@@ -74,4 +76,16 @@ test "a game that opens on a dead end finds it" {
 
   tab.click("Undo")
   expect crossed(tab) == "left"
+}
+
+test "a stuck game is a dead end, and so is each position that leads only to it" {
+  set_time_limit(120s)
+  tab = open_page("/?reef=wild-44")
+  send(tab, "up left up down right")
+  tab.reload()
+  expect outcome(tab)[0] == "The reef can't spread"
+  tab.click("Undo")
+  expect crossed(tab) == "right" and advice(tab) == "Every current from here is a dead end."
+  tab.click("Undo")
+  expect crossed(tab) == "down" and advice(tab) == ""
 }
