@@ -1,7 +1,7 @@
 // How the player finds dead ends, and the crosses that they leave on the arrows.
 import test_tabs
 import ./helpers {
-  advice, choose_reef, crossed, moves, open_page, outcome, press_each, previewed, send,
+  advice, choose_reef, covered, crossed, moves, open_page, outcome, press_each, previewed, send,
 }
 
 with test_tabs
@@ -88,4 +88,14 @@ test "a stuck game is a dead end, and so is each position that leads only to it"
   expect crossed(tab) == "right" and advice(tab) == "Every current from here is a dead end."
   tab.click("Undo")
   expect crossed(tab) == "down" and advice(tab) == ""
+}
+
+test "a hint in a stuck game finds each position that it would take back, and no earlier one" {
+  set_time_limit(120s)
+  tab = open_page("/?reef=wild-44")
+  send(tab, "up left up down right")
+  tab.click("Hint")
+  expect outcome(tab) == ["The reef can't spread", "It can't be restored from here. Undo 2 tides."]
+  for _ in 0..3 { tab.click("Undo") }
+  expect moves(tab) == "up left" and covered(tab) == "7 of 17" and crossed(tab) == "down"
 }

@@ -90,6 +90,8 @@ pub fn choose_reef(tab: BrowserTab, name: Str) {
 
 pub fn reef_name(tab: BrowserTab) -> Text { tab.texts(css(".title h2")).join("") }
 
+pub fn caption(tab: BrowserTab) -> Text { tab.texts(css(".caption")).join("") }
+
 pub fn outcome(tab: BrowserTab) -> List<Text> { tab.texts(css(".outcome h3, .outcome p")) }
 
 pub fn tally(tab: BrowserTab) -> Text {

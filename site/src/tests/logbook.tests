@@ -2,7 +2,9 @@
 import json
 import test_tabs { BrowserTab, css }
 import ../atlas/atlas { charts }
-import ./helpers { moves, open_page, open_prepared, reef_name, send, tally }
+import ./helpers {
+  caption, moves, open_page, open_prepared, outcome, reef_name, send, take_out, tally,
+}
 
 with test_tabs
 
@@ -16,6 +18,14 @@ test "a win is saved under its reef's id, in the order that it was played" {
   expect tab.stored(:local, "logbook") == some(`{"best":{"4":["left","up","down","down"]}}`)
 }
 
+test "of two ways that are as short, the latest is kept" {
+  tab = open_page("/?reef=1")
+  send(tab, "down left right")
+  tab.click("Restart")
+  send(tab, "left right down")
+  expect tab.stored(:local, "logbook") == some(`{"best":{"1":["left","right","down"]}}`)
+}
+
 test "another day's reef is saved under its own date, and doesn't count as today's" {
   tab = open_page("/?reef=2028-02-29")
   send(tab, "up down right left down right")
@@ -23,6 +33,18 @@ test "another day's reef is saved under its own date, and doesn't count as today
     == some(`{"best":{"2028-02-29":["up","down","right","left","down","right"]}}`)
   tab.click("Reefs")
   expect tab.texts(css(".overview a")) == ["Today's reef"]
+}
+
+test "a daily reef's pearl that comes of taking out a tide is logged as what's left" {
+  set_time_limit(120s)
+  tab = open_page("/?reef=2028-02-29")
+  expect caption(tab) == "The daily reef"
+  send(tab, "left up down left right down right")
+  take_out(tab, 1)
+  expect outcome(tab) == ["Reef restored", "A pearl, for taking only 6 tides."]
+  expect tab.is_visible("Find a wild reef")
+  expect tab.stored(:local, "logbook")
+    == some(`{"best":{"2028-02-29":["up","down","left","right","down","right"]}}`)
 }
 
 test "a wild reef isn't logged" {

@@ -1,8 +1,8 @@
 // Which reef opens, by the address, Reefs, Back or a reload, even if it's already open.
 import test_tabs { BrowserTab, css, wait }
 import ./helpers {
-  choose_reef, covered, crossed, follow_hints, moves, open_page, open_prepared, outcome, picked,
-  press_each, previewed, reef_name, send, standing, tally,
+  caption, choose_reef, covered, crossed, follow_hints, moves, open_page, open_prepared, outcome,
+  picked, press_each, previewed, reef_name, send, standing, tally, wait_for_still_water,
 }
 
 with test_tabs
@@ -14,6 +14,20 @@ test "a restored reef leads to the next, which starts afresh" {
   tab.press("enter")
   expect reef_name(tab) == "Stepping Stones" and tab.address() == "/?reef=2"
   expect moves(tab) == "" and covered(tab) == "1 of 6"
+}
+
+test "a zone's last reef leads to the next zone, and the last of all to a wild reef" {
+  set_time_limit(120s)
+  tab = open_page("/?reef=6")
+  send(tab, "left up down left right")
+  tab.click("Next reef")
+  expect caption(tab) == "The Flats · 7 of 24"
+  expect tab.title() == "Sweetheart · Color the Reef Again"
+
+  tab.visit("/?reef=24")
+  send(tab, "up left left left up up down")
+  tab.click("Find a wild reef")
+  expect caption(tab) == "Open ocean"
 }
 
 test "a player who comes back picks up at the first reef that they haven't restored" {
@@ -62,7 +76,7 @@ test "the list of reefs opens any of them" {
   expect tab.texts(css("[aria-current]")) == ["First Light"]
   tab.click("The Whale")
   expect reef_name(tab) == "The Whale" and tab.count(css("dialog")) == 0
-  expect tab.texts(css(".caption")) == ["The Deep · 23 of 24"]
+  expect caption(tab) == "The Deep · 23 of 24"
 }
 
 test "today's reef goes by the player's own date, and is remembered" {
@@ -130,6 +144,16 @@ test "choosing a reef that's just been won opens it afresh, and keeps its pearl"
   send(tab, "down left right")
   choose_reef(tab, "First Light restored, with a pearl")
   expect moves(tab) == "" and standing(tab) == "2 of 12, 4 tides left" and outcome(tab) == []
+  expect tally(tab) == "1 of 24 restored · 1 pearl"
+}
+
+test "choosing a reef before its win shows opens it afresh too, and the outcome never comes" {
+  tab = open_page("/?reef=1")
+  press_each(tab, "down left right")
+  expect outcome(tab) == []
+  choose_reef(tab, "First Light restored, with a pearl")
+  wait_for_still_water()
+  expect outcome(tab) == [] and moves(tab) == "" and covered(tab) == "2 of 12"
   expect tally(tab) == "1 of 24 restored · 1 pearl"
 }
 

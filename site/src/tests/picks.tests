@@ -1,7 +1,10 @@
 // Picking a tide: each kind of press, the signs of what would go, what drops the pick, and where
 // the focus is meanwhile. taking_out.tests has what becomes of the game.
 import test_tabs { BrowserTab, css, role, wait }
-import ./helpers { advice, choose_reef, moves, open_page, open_prepared, outcome, picked, press_each, previewed, reef_name, send, spent_tide, standing, wait_for_still_water }
+import ./helpers {
+  advice, choose_reef, moves, open_page, open_prepared, outcome, picked, press_each, previewed,
+  reef_name, send, spent_tide, standing, wait_for_still_water,
+}
 
 with test_tabs
 
@@ -186,6 +189,24 @@ test "a refused current, a preview, a hint, the lookout and closing a dialog all
   expect tab.is_visible("Taking out a tide")
   press_each(tab, "1 escape")
   expect tab.count(css("dialog")) == 0 and moves(tab) == "up" and picked(tab) == "Tide 1, up"
+}
+
+test "a click on a going tide picks it, a Ctrl-click in Reefs leaves that, and Shift+Escape doesn't" {
+  set_time_limit(120s)
+  tab = open_page("/?reef=23")
+  row = "left up right down left right right up"
+  press_each(tab, "{row} 4")
+  expect going(tab).has(6)
+  tab.click(spent_tide(6))
+  expect moves(tab) == row and picked(tab) == "Tide 6, right" and going(tab) == [8]
+
+  tab.click("Reefs")
+  tab.key_down("ctrl")
+  tab.click("The Whale")
+  tab.key_up("ctrl")
+  expect tab.count(css("dialog")) == 0 and picked(tab) == "Tide 6, right"
+  tab.press("shift+escape")
+  expect picked(tab) == "" and going(tab) == []
 }
 
 test "Undo, a reload and opening a reef each drop the pick, even if it's the same reef" {

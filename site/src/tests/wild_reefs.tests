@@ -1,8 +1,8 @@
 // Which one of the wild reefs keeps its game and its dead ends.
 import test_tabs { css }
 import ./helpers {
-  advice, crossed, find_by_hint, moves, open_page, press_each, send, standing, take_out,
-  undo_on_hint,
+  advice, covered, crossed, find_by_hint, moves, open_page, outcome, press_each, send, standing,
+  take_out, undo_on_hint,
 }
 
 with test_tabs
@@ -21,6 +21,20 @@ test "of the wild reefs, only the one where a current was last sent keeps its ga
   expect standing(tab) == "3 of 19, 6 tides left"
   tab.visit("/?reef=wild-44")
   expect standing(tab) == "5 of 17, 5 tides left"
+}
+
+test "a current that's refused on one wild reef doesn't displace another" {
+  set_time_limit(120s)
+  earlier = open_page("/?reef=wild-44")
+  send(earlier, "left")
+  later = open_page("/?reef=wild-0")
+  send(later, "left")
+  send(earlier, "left")
+  expect advice(earlier) == "No bare rock is in range going left, so no tide was spent."
+  earlier.reload()
+  later.reload()
+  expect moves(later) == "left" and covered(later) == "6 of 19"
+  expect moves(earlier) == "" and covered(earlier) == "3 of 17"
 }
 
 test "a won wild reef opens afresh, but what Undo leaves of it is kept" {
@@ -82,6 +96,19 @@ test "of the wild reefs, only the one that keeps its game keeps its dead ends" {
   expect crossed(tab) == ""
   tab.visit("/?reef=3")
   expect crossed(tab) == "down"
+}
+
+test "a wild reef's pearl that comes of taking out a tide leaves no game, dead end or logbook" {
+  set_time_limit(120s)
+  tab = open_page("/?reef=wild-44")
+  find_by_hint(tab, "down")
+  expect crossed(tab) == "down"
+  send(tab, "left up left right up down")
+  take_out(tab, 1)
+  expect moves(tab) == "up left right up down"
+  expect outcome(tab) == ["Reef restored", "A pearl, for taking only 5 tides."]
+  tab.reload()
+  expect moves(tab) == "" and crossed(tab) == "" and tab.stored(:local, "logbook") is none
 }
 
 test "a wild reef that's displaced saves no dead end, until a current is sent there again" {
