@@ -49,7 +49,7 @@ test "no current of a win is crossed, even if every position was saved as a dead
   }
 }
 
-// The ticket's rules as it words them, over a plain list of what's been found.
+// README.md's rules on dead ends as it words them, over a plain list of what's been found.
 type Model { puzzle: Puzzle, found: List<(Reef, Int)> = [] }
 
 fn Model.place(self, moves: [Current]) -> (Reef, Int) {

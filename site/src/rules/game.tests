@@ -1,22 +1,7 @@
 import ../atlas/atlas { charts }
+import ./helpers { Attempt, funnel, hourglass, sent_on, sketched }
 import ./puzzle { Mark }
 import ./sketch
-
-// Whichever kind is carried into the middle column first takes the bottom rock.
-fn race() -> Game {
-  start = sketch.read("B o S\n. o .")
-  marks = [Mark { kind: :brain, row: 1 }]
-  Game(Puzzle.of(start, marks, [:right, :down]) else panic("the race has no solution"))
-}
-
-// Sends each current in turn, whether or not it's accepted.
-fn sent_on(puzzle: Puzzle, currents: [Current]) -> Game {
-  var game = Game(puzzle)
-  for current in currents { _ = game.play(current) }
-  game
-}
-
-fn played(currents: [Current]) -> Game { sent_on(race().puzzle, currents) }
 
 test "a puzzle is refused unless its own currents restore it" {
   start = sketch.read("B o S\n. o .")
@@ -33,25 +18,22 @@ test "a puzzle is refused if one of its own currents settles nothing" {
 }
 
 test "a reef is restored once it's covered and its marks are reached" {
-  expect played([:right]).status() == :playing
-  expect played([:right, :down]).status() == :restored
+  expect sent_on(funnel, [:right]).status() == :playing
+  expect sent_on(funnel, [:right, :down]).status() == :restored
 }
 
 test "covering the reef with the wrong kind doesn't restore it" {
-  game = played([:left, :down])
+  game = sent_on(funnel, [:left, :down])
   expect game.status() == :misplaced
   expect game.puzzle.marks[0].progress(game.reef()) == :missed
 }
 
 test "a current that settles nothing costs no tide" {
-  expect played([:up, :down]).tides_left() == 3
+  expect sent_on(funnel, [:up, :down]).tides_left() == 3
 }
 
 test "there's one spare tide, and none after it" {
-  // Going down first lets each current across serve all three rows.
-  start = sketch.read("o B o\n. o .\no o o")
-  puzzle = Puzzle.of(start, [], [:down, :down, :left, :right]) else panic("it has no solution")
-  var game = Game(puzzle)
+  var game = Game(hourglass)
   for current in [Current.left, :right, :down, :down, :left] { expect game.play(current) }
   expect game.status() == :out_of_tides
   expect not game.play(:right)
@@ -59,32 +41,31 @@ test "there's one spare tide, and none after it" {
 
 test "a game is stuck once bare rocks remain that no current would settle" {
   // Only the staghorn's range gets from the middle rock to the bottom one.
-  start = sketch.read("B o S\n. . .\n. o .")
-  var game = Game(Puzzle.of(start, [], [:left, :down]) else panic("it has no solution"))
+  var game = Game(sketched("B o S\n. . .\n. o .", [], [:left, :down]))
   expect game.play(:right) and game.status() == :stuck and game.tides_left() == 2
   expect not game.play(each(Current.all))
   expect Game.resume(game.puzzle, game.moves) == game
 }
 
 test "undo takes back one move, and restart takes back all" {
-  var game = played([:right, :down])
+  var game = sent_on(funnel, [:right, :down])
   game.undo()
   expect sketch.write(game.reef()) == "B B S\n. o ."
   game.restart()
   game.undo()
-  expect game == race()
+  expect game == Game(funnel)
 }
 
 test "a game that's under way or lost is resumed as it was" {
   saved: List<Current> = each([], [:right], [:left, :down])
-  expect Game.resume(race().puzzle, saved).moves == saved
+  expect Game.resume(funnel, saved).moves == saved
 }
 
 test "a saved game starts afresh if a current is refused, or the reef is restored" {
   saved: List<Current> =
     each([:up], [:right, :up], [:left, :down, :down], [:right, :down], List.filled(50_000, :left))
 
-  expect Game.resume(race().puzzle, saved) == race()
+  expect Game.resume(funnel, saved) == Game(funnel)
 }
 
 test "taking out a tide moves the later ones up" {
@@ -95,15 +76,12 @@ test "taking out a tide moves the later ones up" {
 }
 
 test "a later current that would now settle nothing goes too, and those after it stay" {
-  start = sketch.read("o B o\n. . o")
-  puzzle = Puzzle.of(start, [], [:right, :down, :left]) else panic("it has no solution")
+  puzzle = sketched("o B o\n. . o", [], [:right, :down, :left])
   var game = sent_on(puzzle, puzzle.solution)
   game.take_out(0)
   expect game.moves == [:left] and game.tides_left() == 3
   expect sketch.write(game.reef()) == "B B o\n. . o"
 }
-
-type Attempt = List<Current> where it.size <= 12
 
 test "taking out any tide leaves the game of a player who never sent it" (
   chart: u8,

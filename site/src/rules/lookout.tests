@@ -1,27 +1,26 @@
 import ../atlas/atlas { charts }
+import ./helpers { sent_on }
+import ./puzzle { Puzzle }
 import ./reef { Reef }
 
-fn played(number: Int, currents: [Current]) -> Game {
-  var game = Game(charts[number - 1].puzzle)
-  for current in currents { _ = game.play(current) }
-  game
-}
+fn charted(number: Int) -> Puzzle { charts[number - 1].puzzle }
 
 test "a rock and a mark that can't be reached in time are flagged, but only with the lookout on" {
-  game = played(4, [:up, :down, :down])
+  game = sent_on(charted(4), [:up, :down, :down])
   expect flags_for(game, true)
     == Flags { rocks: [Spot { column: 0, row: 3 }], marks: [Mark { kind: :brain, row: 3 }] }
   expect flags_for(game, false).is_empty()
 }
 
 test "each goal is judged alone, so a hopeless game may have nothing flagged" {
-  expect flags_for(played(24, [:left]), true).is_empty()
-  expect flags_for(played(24, [:right]), true).marks.map(mark => mark.kind) == [:staghorn, :fan]
+  expect flags_for(sent_on(charted(24), [:left]), true).is_empty()
+  expect flags_for(sent_on(charted(24), [:right]), true).marks.map(mark => mark.kind)
+    == [:staghorn, :fan]
 }
 
 test "a mark that's missed isn't flagged, and nor is anything once the game is over" {
-  expect flags_for(played(3, [:left, :left, :left]), true).marks == []
-  expect flags_for(played(4, [:up, :down, :down, :left, :up]), true).is_empty()
+  expect flags_for(sent_on(charted(3), [:left, :left, :left]), true).marks == []
+  expect flags_for(sent_on(charted(4), [:up, :down, :down, :left, :up]), true).is_empty()
 }
 
 // The reef after each sequence of exactly this many currents, refused ones included.
@@ -51,7 +50,7 @@ test "the flags agree with a plain search, all through a game" (
 ) {
   set_time_limit(120s)
   for sent in 2..=currents.size {
-    game = played(number, currents[..sent])
+    game = sent_on(charted(number), currents[..sent])
     expect flags_for(game, true) == plain_flags(game)
   }
 }
@@ -61,10 +60,10 @@ test "nothing is flagged on the way to a win, even on the spare tide" {
   way: List<Current> = if number == 3 {
     [:left, :down, :down, :left]
   } else {
-    charts[number - 1].puzzle.solution
+    charted(number).solution
   }
 
   for sent in 0..=way.size {
-    expect flags_for(played(number, way[..sent]), true).is_empty()
+    expect flags_for(sent_on(charted(number), way[..sent]), true).is_empty()
   }
 }

@@ -1,4 +1,5 @@
 import ../atlas/atlas
+import ./helpers { Attempt, sent_on }
 
 type Tide = Int where -1 <= it <= 4
 type Step = send(Current) | aim(Input, Current?) | hint | undo | restart | press(Tide) | drop_pick
@@ -68,14 +69,11 @@ test "a second press takes the tide out, and clears the hint and the previews" {
   expect session == Session(Game.resume(session.game.puzzle, [:left, :up]))
 }
 
-type Attempt = List<Current> where it.size <= 12
-
 test "taking out any tide of any game leaves just the tides that showed as staying" (
   chart: u8,
   currents: Attempt,
 ) {
-  var game = Game(atlas.charts[Int(chart) % atlas.charts.size].puzzle)
-  for current in currents { _ = game.play(current) }
+  game = sent_on(atlas.charts[Int(chart) % atlas.charts.size].puzzle, currents)
   for tide in 0..game.moves.size {
     var session = Session(game), promised = List<Current>()
     _ = session.press_tide(tide)

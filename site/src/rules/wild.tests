@@ -1,4 +1,4 @@
-import ./game { Game }
+import ./helpers { sent_on }
 
 fn check_puzzle(recipe: Recipe, seed: Int) {
   puzzle = generate(recipe, seed)
@@ -9,9 +9,8 @@ fn check_puzzle(recipe: Recipe, seed: Int) {
   expect puzzle.marks.all(mark => mark.progress(puzzle.start) == :open)
   expect shortest_way(puzzle.start, puzzle.marks, puzzle.par() - 1) is none
 
-  var game = Game(puzzle)
-  for current in puzzle.solution { expect game.play(current) }
-  expect game.status() == :restored
+  game = sent_on(puzzle, puzzle.solution)
+  expect game.moves == puzzle.solution and game.status() == :restored
 }
 
 test "a wild reef can be played to its target" {
