@@ -1,8 +1,6 @@
 // The game that's being played, and everything that a player can do to it.
-import router
 import storage
-import time
-import ./dive { Dive, first_unrestored, wild_reef_count }
+import ./dive { Dive }
 import ./rules/dead_ends { DeadEnds }
 import ./rules/findings { dead_ends_met }
 import ./rules/game { Game }
@@ -23,10 +21,11 @@ live lookout =
 
 pub live is_lookout_on = @lookout.value
 
-pub var dive = dive_at_address()
+// opening.stet opens a reef as the page loads, so these first values never show.
+pub var dive = Dive.charted(0)
 pub var chart = @dive.chart()
-var session = Session(saved_games.open(@dive, @chart.puzzle))
-var found = saved_dead_ends.open(@dive, @chart.puzzle)
+var session = Session(Game(@chart.puzzle))
+var found = DeadEnds(@chart.puzzle.marks, [])
 
 // The picture tells by this that a game was opened, and not played on.
 pub var openings = 0
@@ -45,72 +44,20 @@ pub live crossed = Current.all.filter(current => @found.crosses(@game, current))
 // The outcome waits until the last larvae have landed.
 pub live is_over = @status != :playing and not run_tide.running
 
-fn named_dive() -> Dive? { Dive.parse(try router.query("reef")) }
-
-fn dive_at_address() -> Dive {
-  if named_dive() is some(named) { return named }
-  first_unrestored(@logbook) else todays_dive()
-}
-
-pub fn todays_dive() -> Dive {
-  :daily(time.date(Clock.now() + 1m * Window.utc_offset_minutes()))
-}
-
-pub fn dive_in_the_wild() {
-  place = Dive.wild(Random.below(wild_reef_count))
-  reopen_if_open(place)
-  router.push(address_of(place))
-}
-
-pub fn address_of(place: Dive) -> Href { "?reef={place.id()}" }
-
-task follow_address {
-  restart on router.query("reef")
-
-  wanted = dive_at_address()
-
-  // An address that names no reef means another one once this is restored, so Back would miss it.
-  if named_dive() is none { router.replace(address_of(wanted)) }
-  if wanted == @dive { return }
-  @dive = wanted
-  @chart = wanted.chart()
-  open_game()
-}
-
-// Going to the reef that's already open leaves follow_address with no change to follow.
-pub fn reopen_if_open(place: Dive) {
-  if place == @dive { open_game() }
-}
-
-// Back and Forward can do that too, since the history may have one reef twice.
-task reopen_on_stepping {
-  restart on @dive
-
-  loop {
-    await Window.wait_for(["popstate"])
-    reopen_if_open(dive_at_address())
+// Takes up the game and the dead ends that are saved for a reef.
+pub fn open(place: Dive) {
+  // Generating a reef takes a noticeable moment, so the one that's open isn't made again.
+  if place != @dive {
+    @dive = place
+    @chart = place.chart()
   }
-}
 
-// Back can wake a page that the browser had put aside, whose game may have been played on since.
-task reopen_on_waking {
-  loop {
-    await Window.wait_for(["pagehide"])
-    await Window.wait_for(["pageshow"])
-    open_game()
-  }
-}
-
-fn open_game() {
   @session = Session(saved_games.open(@dive, @chart.puzzle))
   @found = saved_dead_ends.open(@dive, @chart.puzzle)
   @openings += 1
   run_tide.stop()
   note_dead_ends()
 }
-
-// The page's first game may open on a dead end too.
-task note_on_loading { note_dead_ends() }
 
 // This follows each change at once, so that a position counts however briefly the game stood there.
 fn note_dead_ends() {

@@ -2,6 +2,7 @@
 import icons { Icon }
 import ../atlas/atlas
 import ../dive { ChartIndex, Dive, logged_way }
+import ../opening { DiveLink }
 import ../play
 import ../rules/reef { Reef }
 import ./outcome { Pearl }
@@ -26,7 +27,7 @@ pub view AtlasDialog(on.close) {
 
 // Generating a reef takes a noticeable moment, so these outlast the dialog, and `today` is only
 // assigned when the date has changed.
-var today = play.todays_dive()
+var today = opening.todays_dive()
 live todays_puzzle = @today.chart().puzzle
 
 view OpenOcean(on.choose) {
@@ -34,7 +35,7 @@ view OpenOcean(on.choose) {
     and play.logbook.best_for(@today.id(), @todays_puzzle) is not none
 
   task read_the_date {
-    now = play.todays_dive()
+    now = opening.todays_dive()
     if now != @today { @today = now }
   }
 
@@ -44,7 +45,7 @@ view OpenOcean(on.choose) {
   </DiveLink>
   <button
     on.click={
-      play.dive_in_the_wild()
+      opening.go_to_a_wild_reef()
       on.choose()
     }
   >
@@ -88,16 +89,6 @@ view ReefLink(index: ChartIndex, on.choose) {
       }
     }
   </DiveLink>
-}
-
-view DiveLink(dive: Dive, on.choose, children: view(), ...a) {
-  fn choose(event: PointerEvent) {
-    // With one of these keys held, the browser doesn't follow the link in this tab.
-    if not (event.ctrl or event.meta or event.shift or event.alt) { play.reopen_if_open(dive) }
-    on.choose()
-  }
-
-  <a href={play.address_of(dive)} on.click={choose(event)} ...>children()</a>
 }
 
 view Thumbnail(reef: Reef) {

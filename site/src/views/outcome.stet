@@ -1,5 +1,5 @@
 // What the page says during a game, and once it's over.
-import router
+import ../opening
 import ../play
 import ../rules/grid { Current }
 import ../rules/position { position_of }
@@ -58,9 +58,9 @@ view Success() {
     <p>"It took {@game.moves.size} tides. Do it in {@game.puzzle.par()} for a pearl."</p>
   }
   if play.dive.next() is some(next) {
-    <OnwardButton on.click={router.push(play.address_of(next))}>"Next reef"</OnwardButton>
+    <OnwardButton on.click={opening.go_to(next)}>"Next reef"</OnwardButton>
   } else {
-    <OnwardButton on.click={play.dive_in_the_wild()}>"Find a wild reef"</OnwardButton>
+    <OnwardButton on.click={opening.go_to_a_wild_reef()}>"Find a wild reef"</OnwardButton>
   }
 }
 
