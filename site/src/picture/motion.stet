@@ -21,7 +21,6 @@ pub fn Flight.progress(self) -> F64 { @age / travel_time(@larva.distance) }
 pub data Sprout { kind: Kind, size: F64 }
 
 pub type Motion {
-  start: Reef,
   moves: List<Current>,
   reef: Reef,
   pub readonly flights: List<Flight> = [],
@@ -37,16 +36,13 @@ pub type Motion {
 }
 
 // A game may open partway through, and the tides that it has already spent aren't shown again.
-pub fn Motion.new(game: Game) -> Motion {
-  Motion { start: game.puzzle.start, moves: game.moves, reef: game.reef() }
-}
+pub fn Motion.new(game: Game) -> Motion { Motion { moves: game.moves, reef: game.reef() } }
 
 // Only the sea's color carries over to a game that's just been opened.
 pub fn Motion.open(edit self, game: Game) { self = Motion { ..Motion(game), health: @health } }
 
+// This takes any change to the game for play, so `open` has to hear of an opening first.
 pub fn Motion.advance(edit self, game: Game, seconds: F64) {
-  if game.puzzle.start != @start { @open(game) }
-
   if game.moves != @moves { @follow(game) }
   for edit flight in @flights { flight.age += seconds }
   @flights.retain(flight => flight.progress() < 1.0)

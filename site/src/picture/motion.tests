@@ -15,7 +15,12 @@ test "a coral appears only once its larva has landed" {
 
 test "a game that opens partway through is shown as it stands, with no larvae on their way" {
   game = Game.resume(atlas.charts[2].puzzle, [:left, :down])
-  var motion = Motion(each(game, Game(first_light)))
+  var motion = Motion(game)
+  if each(true, false) {
+    motion = Motion(Game(each(first_light, game.puzzle)))
+    motion.open(game)
+  }
+
   motion.advance(game, 0.1)
   expect game.moves.size == 2 and motion.flights.is_empty() and motion.shown_reef() == game.reef()
 }
