@@ -11,6 +11,7 @@ import ./rules/lookout { flags_for }
 import ./rules/session { Input, Session }
 import ./saved_dead_ends
 import ./saved_games
+import ./saving
 import ./sound
 
 live saved = storage.slot("logbook", Logbook(), from_text: Logbook.read)
@@ -63,7 +64,7 @@ pub fn open(place: Dive) {
 fn note_dead_ends() {
   met = dead_ends_met(@session, @flags)
   @found.update(@game, met)
-  saved_dead_ends.add(@dive, met)
+  saving.after_meeting(@dive, met)
 }
 
 pub fn aim(input: Input, current: Current?) { @session.aim(input, current) }
@@ -71,19 +72,11 @@ pub fn aim(input: Input, current: Current?) { @session.aim(input, current) }
 pub fn send(current: Current) {
   larvae = larvae_of(@reef, current)
   if not @session.send(current) { return }
-  save_after_sending()
+  saving.after_sending(@dive, @game, @found)
   note_dead_ends()
   run_tide()
   sound.ring_tide(larvae)
   if @status == :restored { celebrate() }
-}
-
-fn save_after_sending() {
-  keeper = saved_games.wild_keeper()
-  saved_games.save(@dive, @game)
-  if @dive is :wild(_) and saved_games.wild_keeper() != keeper {
-    saved_dead_ends.take_over_wild(@dive, @found)
-  }
 }
 
 fn celebrate() {
@@ -117,7 +110,7 @@ pub fn toggle_lookout() {
 
 pub fn press_tide(tide: Int) {
   if not @session.press_tide(tide) { return }
-  saved_games.save_taken_back(@dive, @game)
+  saving.after_removing_tides(@dive, @game)
   note_dead_ends()
 
   // This calls back any larvae, so an outcome has nothing to wait for.
@@ -135,6 +128,6 @@ fn take_back(change: fn(edit Session)) {
   // With nothing to take back, a save would only wipe out another tab's game on this reef.
   has_moves = not @game.moves.is_empty()
   change(edit @session)
-  if has_moves { saved_games.save_taken_back(@dive, @game) }
+  if has_moves { saving.after_removing_tides(@dive, @game) }
   note_dead_ends()
 }

@@ -1,10 +1,10 @@
 // Found dead ends, as the browser keeps them. Each is a key of its own, which holds nothing. So
-// tabs can add to them at the same moment, and one that can't be read costs no other.
+// tabs can add to them at the same moment, and one that can't be read costs no other. saving.stet
+// decides which are added.
 import ./dive { Dive }
 import ./rules/dead_ends { DeadEnds }
 import ./rules/position { Position }
 import ./rules/puzzle { Puzzle }
-import ./saved_games
 
 fn prefix_of(dive: Dive) -> Text { "dead-end/{dive.id()}/" }
 
@@ -20,8 +20,6 @@ pub fn open(dive: Dive, puzzle: Puzzle) -> DeadEnds {
 pub fn add(dive: Dive, positions: [Position]) {
   // No game is touched, nor the logbook, and nothing that's saved is removed.
   claim before Storage.set(_, key, value) { key.starts_with("dead-end/") and value is not none }
-
-  if saved_games.is_displaced(dive) { return }
 
   // If there's no room, play goes on.
   for position in positions {
@@ -40,19 +38,11 @@ pub fn forget(dive: Dive) {
   }
 }
 
-// Of the wild reefs, only the one that keeps its game keeps its dead ends. This one has just taken
-// that over, and may still be showing some that it lost to another tab.
-pub fn take_over_wild(dive: Dive, shown: DeadEnds) {
-  claim before Storage.set(_, key, value) {
-    key.starts_with(if value is none { "dead-end/wild-" } else { "dead-end/" })
-  }
-
+pub fn forget_other_wild_reefs(dive: Dive) {
   prefix = prefix_of(dive)
   for key in Storage.keys(:local) {
     if key.starts_with("dead-end/wild-") and not key.starts_with(prefix) {
       _ = Storage.set(:local, key, none)
     }
   }
-
-  add(dive, shown.noted.keys())
 }

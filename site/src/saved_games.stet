@@ -1,6 +1,7 @@
 // Games under way, as the browser keeps them. Each charted and daily reef has a key of its own, so
 // neither a bad entry nor another tab's save can cost it its game. The wild reefs share one. A game
-// is only read as its reef opens, so no tab changes what another is showing.
+// is only read as its reef opens, so no tab changes what another is showing. saving.stet
+// decides which games are saved.
 import json { Json }
 import ./dive { Dive, ids_read_back }
 import ./rules/game { Game }
@@ -68,14 +69,5 @@ pub fn save(dive: Dive, game: Game) {
   _ = Storage.set(:local, key_of(dive), json.encode(record))
 }
 
-// Undo and Restart send no current, so they don't take the wild reefs' key from another of them.
-pub fn save_taken_back(dive: Dive, game: Game) {
-  if not is_displaced(dive) { save(dive, game) }
-}
-
-// The id of the one wild reef that keeps its game.
-pub fn wild_keeper() -> Text? { decode(Storage.get(:local, wild_key))?.reef }
-
-pub fn is_displaced(dive: Dive) -> Bool {
-  dive is :wild(_) and wild_keeper() is some(id) and id != dive.id()
-}
+// The id of the reef whose game is under the wild reefs' key.
+pub fn wild_id() -> Text? { decode(Storage.get(:local, wild_key))?.reef }
