@@ -4,6 +4,7 @@ import router
 import time
 import ./dive { Dive, first_unrestored, wild_reef_count }
 import ./play
+import ./saved_logbook
 
 fn address_of(place: Dive) -> Href { "?reef={place.id()}" }
 
@@ -20,7 +21,7 @@ task follow_address {
   place = @named_dive else {
     // Left as it is, the address would mean another reef once this one is restored, and Back would
     // miss it. Naming the reef starts this task again.
-    router.replace(address_of(first_unrestored(play.logbook) else todays_dive()))
+    router.replace(address_of(first_unrestored(saved_logbook.value) else todays_dive()))
     return
   }
 

@@ -5,17 +5,18 @@ import ./rules/dead_ends { DeadEnds }
 import ./rules/findings { dead_ends_met }
 import ./rules/game { Game }
 import ./rules/grid { Current }
-import ./rules/larvae { larvae_of }
-import ./rules/logbook { Logbook }
+import ./rules/larvae { Larva, larvae_of }
 import ./rules/lookout { flags_for }
 import ./rules/session { Input, Session }
 import ./saved_dead_ends
 import ./saved_games
+import ./saved_logbook
 import ./saving
 import ./sound
 
-live saved = storage.slot("logbook", Logbook(), from_text: Logbook.read)
-pub live logbook = @saved.value
+// An outcome waits this long for the last tide. By then its farthest larvae have landed, and their
+// corals are nearly grown.
+const outcome_delay = 1200ms
 
 live lookout =
   storage.slot("is_lookout_on", false, shows_notice: false, on.outside_change: note_dead_ends())
@@ -42,8 +43,7 @@ pub live status = @game.status()
 pub live flags = flags_for(@game, @is_lookout_on)
 pub live crossed = Current.all.filter(current => @found.crosses(@game, current))
 
-// The outcome waits until the last larvae have landed.
-pub live is_over = @status != :playing and not run_tide.running
+pub live is_over = @status != :playing and not wait_for_larvae.running
 
 // Takes up the game and the dead ends that are saved for a reef.
 pub fn open(place: Dive) {
@@ -56,46 +56,32 @@ pub fn open(place: Dive) {
   @session = Session(saved_games.open(@dive, @chart.puzzle))
   @found = saved_dead_ends.open(@dive, @chart.puzzle)
   @openings += 1
-  run_tide.stop()
+  wait_for_larvae.stop()
   note_dead_ends()
-}
-
-// This follows each change at once, so that a position counts however briefly the game stood there.
-fn note_dead_ends() {
-  met = dead_ends_met(@session, @flags)
-  @found.update(@game, met)
-  saving.after_meeting(@dive, met)
 }
 
 pub fn aim(input: Input, current: Current?) { @session.aim(input, current) }
 
 pub fn send(current: Current) {
   larvae = larvae_of(@reef, current)
-  if not @session.send(current) { return }
-  saving.after_sending(@dive, @game, @found)
-  note_dead_ends()
-  run_tide()
-  sound.ring_tide(larvae)
-  if @status == :restored { celebrate() }
+  if @session.send(current) { follow(:tide_sent(larvae)) }
 }
 
-fn celebrate() {
-  sound.ring_restored()
-  if @game.puzzle.earns_pearl(@game.moves) {
-    @found = DeadEnds(@chart.puzzle.marks, [])
-    saved_dead_ends.forget(@dive)
-  }
-
-  // There's no end to the wild reefs, so they'd only fill the logbook.
-  if @dive is not :wild(_) { write_in_logbook(@dive.id(), @game) }
+pub fn press_tide(tide: Int) {
+  if @session.press_tide(tide) { follow(:tides_removed) }
 }
 
-fn write_in_logbook(id: Str, finished: Game) { @saved.change(it => it.record(id, finished)) }
+pub fn drop_pick() { @session.drop_pick() }
 
-action run_tide() {
-  restart if running
+pub fn undo() { take_back(it => it.undo()) }
 
-  await sleep(1200ms)
+pub fn restart() { take_back(it => it.restart()) }
+
+fn take_back(step: fn(edit Session)) {
+  // With nothing to take back, a save would only wipe out another tab's game on this reef.
+  has_moves = not @game.moves.is_empty()
+  step(edit @session)
+  if has_moves { follow(:tides_removed) }
 }
 
 pub fn ask_for_hint() {
@@ -108,26 +94,48 @@ pub fn toggle_lookout() {
   note_dead_ends()
 }
 
-pub fn press_tide(tide: Int) {
-  if not @session.press_tide(tide) { return }
-  saving.after_removing_tides(@dive, @game)
+type Change = tide_sent(List<Larva>) | tides_removed
+
+// All that follows a change to the game.
+fn follow(change: Change) {
+  match change {
+    :tide_sent(_) => saving.after_sending(@dive, @game, @found)
+    :tides_removed => saving.after_removing_tides(@dive, @game)
+  }
+
   note_dead_ends()
 
-  // This calls back any larvae, so an outcome has nothing to wait for.
-  run_tide.stop()
-  if @status == :restored { celebrate() }
+  // The chimes are timed from now, as the picture is, so they come after any slow search.
+  if change is :tide_sent(larvae) {
+    wait_for_larvae()
+    sound.ring_tide(larvae)
+  } else {
+    // The picture calls back any larvae, so an outcome has nothing to wait for.
+    wait_for_larvae.stop()
+  }
+
+  if @status == :restored {
+    sound.ring_restored()
+    if @game.puzzle.earns_pearl(@game.moves) { forget_dead_ends() }
+    saved_logbook.record(@dive, @game)
+  }
 }
 
-pub fn drop_pick() { @session.drop_pick() }
+// An outcome is held back for as long as this runs.
+action wait_for_larvae() {
+  restart if running
 
-pub fn undo() { take_back(it => it.undo()) }
+  await sleep(outcome_delay)
+}
 
-pub fn restart() { take_back(it => it.restart()) }
+// This follows each change at once, so that a position counts however briefly the game stood there.
+fn note_dead_ends() {
+  met = dead_ends_met(@session, @flags)
+  @found.update(@game, met)
+  saving.after_meeting(@dive, met)
+}
 
-fn take_back(change: fn(edit Session)) {
-  // With nothing to take back, a save would only wipe out another tab's game on this reef.
-  has_moves = not @game.moves.is_empty()
-  change(edit @session)
-  if has_moves { saving.after_removing_tides(@dive, @game) }
-  note_dead_ends()
+fn forget_dead_ends() {
+  @found = DeadEnds(@chart.puzzle.marks, [])
+  saved_dead_ends.forget(@dive)
 }

@@ -5,6 +5,7 @@ import ../dive { ChartIndex, Dive, logged_way }
 import ../opening { DiveLink }
 import ../play
 import ../rules/reef { Reef }
+import ../saved_logbook
 import ./outcome { Pearl }
 import ./sheet { Sheet }
 
@@ -31,8 +32,8 @@ var today = opening.todays_dive()
 live todays_puzzle = @today.chart().puzzle
 
 view OpenOcean(on.choose) {
-  live is_done = play.logbook.mentions(@today.id())
-    and play.logbook.best_for(@today.id(), @todays_puzzle) is not none
+  live is_done = saved_logbook.value.mentions(@today.id())
+    and saved_logbook.value.best_for(@today.id(), @todays_puzzle) is not none
 
   task read_the_date {
     now = opening.todays_dive()
@@ -56,7 +57,7 @@ view OpenOcean(on.choose) {
 type Standing = bleached | restored | pearl
 
 fn standing_of(index: ChartIndex) -> Standing {
-  moves = logged_way(play.logbook, index) else return :bleached
+  moves = logged_way(saved_logbook.value, index) else return :bleached
   if atlas.charts[index].puzzle.earns_pearl(moves) { :pearl } else { :restored }
 }
 
@@ -78,7 +79,9 @@ view ReefLink(index: ChartIndex, on.choose) {
     aria-current={if @dive == play.dive { "page" }}
     on.choose={on.choose()}
   >
-    <Thumbnail reef={@chart.puzzle.start.after_all(logged_way(play.logbook, index) else [])}/>
+    <Thumbnail
+      reef={@chart.puzzle.start.after_all(logged_way(saved_logbook.value, index) else [])}
+    />
     <span>{@chart.name}</span>
     match @standing {
       :bleached => {}
