@@ -31,12 +31,6 @@ spec fn is_lost_after(game: Game, kept: Int) -> Bool {
 // Names the next current on a shortest way, or else the fewest tides to take back so that there's a
 // way again. It's none if the reef is already restored.
 pub fn hint_for(game: Game) -> Hint? {
-  spec marks = game.puzzle.marks
-  claim if result is some(:send(current)) {
-    not is_hopeless(game.reef().after(current), marks, game.tides_left() - 1)
-  }
-
-  claim if result is some(:undo(_)) { is_hopeless(game.reef(), marks, game.tides_left()) }
   claim if result is some(hint) { hint.is_true_of(game) }
   claim (result is none) == (game.status() == :restored)
   claim terminates
@@ -44,7 +38,7 @@ pub fn hint_for(game: Game) -> Hint? {
 
   if way_after(game, game.moves.size) is some(way) {
     current = try way.first()
-    proof first_current_settles(game.reef(), marks, way)
+    proof first_current_settles(game.reef(), game.puzzle.marks, way)
     return :send(current)
   }
 

@@ -49,7 +49,7 @@ pub fn larvae_of(reef: Reef, current: Current) -> List<Larva> {
   larvae
 }
 
-pub fn larva_from(reef: Reef, from: Spot, current: Current) -> Larva? {
+fn larva_from(reef: Reef, from: Spot, current: Current) -> Larva? {
   :coral(kind) = reef.at(from) else return none
   for distance in 1..=kind.range {
     to = from.downstream(current, distance)
