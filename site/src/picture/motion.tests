@@ -1,4 +1,5 @@
 import ../atlas/atlas
+import ../rules/taking_out { take_out }
 
 const first_light = atlas.charts[0].puzzle
 
@@ -35,7 +36,7 @@ test "the picture catches up with the game, however it's interrupted" (steps: Li
       :send(current) => _ = game.play(current)
       :undo => game.undo()
       :restart => game.restart()
-      :take_out(n) => if not game.moves.is_empty() { game.take_out(Int(n) % game.moves.size) }
+      :take_out(n) => if not game.moves.is_empty() { take_out(edit game, Int(n) % game.moves.size) }
       :frame(ms) => motion.advance(game, F64(ms) / 1000.0)
     }
   }

@@ -102,85 +102,12 @@ pub fn Game.restart(edit self) {
   @moves.clear()
 }
 
-// Those of the currents that would settle a rock, if they were all sent in turn.
-spec fn settling(reef: Reef, currents: [Current]) -> [Current] {
-  first = currents.first() else return []
-  rest = settling(reef.after(first), currents[1..])
-  if reef.after(first) == reef { rest } else { [first] + rest }
-}
+// Takes back all but the first few moves.
+pub fn Game.rewind(edit self, kept: Int) {
+  require 0 <= kept <= @moves.size
+  claim @moves == (old @moves)[..kept] and @puzzle == old @puzzle
 
-// The tides before this index stay, and the later ones move up in order unless they'd be refused.
-pub spec fn Game.moves_without(self, tide: Int) -> [Current] {
-  @moves[..tide] + settling(@puzzle.start.after_all(@moves[..tide]), @moves[tide + 1..])
-}
-
-// What the row says would become of a spent tide, if the picked one were pressed again.
-pub type Sign = stays | picked | goes_too
-
-// The moves whose signs say that they stay.
-pub spec fn staying(moves: [Current], signs: [Sign]) -> [Current] {
-  last = signs.last() else return []
-  earlier = staying(moves, signs[..signs.size - 1])
-  if last == :stays and moves.get(signs.size - 1) is some(move) {
-    earlier + [move]
-  } else {
-    earlier
-  }
-}
-
-// A sign for each move, while the one at this index is picked.
-pub fn Game.signs_for(self, picked: Int) -> List<Sign> {
-  require 0 <= picked < @moves.size
-  claim result.size == @moves.size and staying(@moves, result) == @moves_without(picked)
-  claim every tide, sign in result { (sign == :picked) == (tide == picked) }
-
-  var signs = List<Sign>(), reef = @puzzle.start
-  for tide, current in @moves {
-    invariant signs.size == tide
-    invariant if tide <= picked {
-      staying(@moves, signs) == @moves[..tide] and reef == @puzzle.start.after_all(@moves[..tide])
-    } else {
-      staying(@moves, signs) + settling(reef, @moves[tide..]) == @moves_without(picked)
-    }
-
-    proof one_tide_for_each_move(@puzzle.start, @moves[..tide], current)
-    next = if tide == picked { reef } else { reef.after(current) }
-    signs.push(if tide == picked { :picked } else if next == reef { :goes_too } else { :stays })
-    reef = next
-  }
-
-  signs
-}
-
-// Makes the game what it would have been if the move at this index had never been sent. The later
-// currents are sent again, so one that would now settle nothing is refused, and costs no tide.
-pub fn Game.take_out(edit self, tide: Int) {
-  require 0 <= tide < @moves.size
-  claim @moves == (old self).moves_without(tide) and @puzzle == old @puzzle
-
-  // Whichever currents are refused, the reef is what all the others make of the starting reef.
-  claim @reef() == @puzzle.start.after_all((old @moves)[..tide]).after_all((old @moves)[tide + 1..])
-
-  // It never costs a tide, so any win that's left is a pearl.
-  claim @tides_left() > old @tides_left() and @puzzle.earns_pearl(@moves)
-
-  later = copy @moves[tide + 1..]
-  @moves.truncate(tide)
-  spec kept = @moves
-  spec reef = @reef()
-  for sent, current in later {
-    invariant @puzzle == old @puzzle and @moves.size <= tide + sent
-    invariant @moves + settling(@reef(), later[sent..]) == kept + settling(reef, later)
-    invariant @reef().after_all(later[sent..]) == reef.after_all(later)
-
-    proof only_wasted_currents_are_refused(self, current)
-    _ = @play(current)
-  }
-}
-
-proof fn only_wasted_currents_are_refused(game: Game, current: Current) {
-  require game.tides_left() > 0
-  claim game.accepts(current) == (game.reef().after(current) != game.reef())
+  @moves.truncate(kept)
 }
 
 // A player who has kept to the puzzle's solution can send its next current, and wins at its end.

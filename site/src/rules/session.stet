@@ -1,9 +1,10 @@
 // A game, with the advice, the preview and the pick that go with it. They're kept in one value so
 // that no handler can change the reef and leave them behind.
-import ./game { Game, Sign, staying }
+import ./game { Game }
 import ./grid { Current }
 import ./hint { Hint, hint_for }
 import ./larvae { Larva, foretells, larvae_of }
+import ./taking_out { Sign, moves_without, signs_for, staying, take_out }
 
 // What the page has to say about the player's last request.
 pub type Notice = wasted(Current) | hint(Hint)
@@ -138,7 +139,7 @@ pub fn Session.signs(self) -> List<Sign> {
   }
 
   picked = @picked else return List.filled(@game.moves.size, :stays)
-  @game.signs_for(picked)
+  signs_for(@game, picked)
 }
 
 // Picks the spent tide at this index, or takes it out if it's picked already, and then returns
@@ -147,7 +148,7 @@ pub fn Session.press_tide(edit self, tide: Int) -> Bool {
   // One stray press costs nothing, since only the tide that's picked can go.
   claim result == (old @picked == tide)
   claim if result {
-    @game.moves == (old @game).moves_without(tide)
+    @game.moves == moves_without(old @game, tide)
       and @game.puzzle == old @game.puzzle
       and @is_clear()
   } else {
@@ -166,7 +167,7 @@ pub fn Session.press_tide(edit self, tide: Int) -> Bool {
     return false
   }
 
-  @game.take_out(tide)
+  take_out(edit @game, tide)
   self = Session { game: @game }
   true
 }

@@ -1,8 +1,8 @@
 // The row of tides, the four currents, and the tools that take moves back or give help.
 import icons { Icon }
 import ../play
-import ../rules/game { Sign }
 import ../rules/grid { Current }
+import ../rules/taking_out { Sign }
 
 pub view Arrow(current: Current) {
   match current {
