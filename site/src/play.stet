@@ -42,7 +42,7 @@ pub live reef = @game.reef()
 pub live status = @game.status()
 pub live flags = flags_for(@game, @is_lookout_on)
 pub live crossed = Current.all.filter(current => @found.crosses(@game, current))
-
+pub live is_every_current_crossed = @crossed == @game.accepted_currents()
 pub live is_over = @status != :playing and not wait_for_larvae.running
 
 // Takes up the game and the dead ends that are saved for a reef.

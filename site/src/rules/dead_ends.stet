@@ -122,8 +122,7 @@ fn confirm(
   claim every known in old confirmed { confirmed.has(known) }
 
   if confirmed.has(position) { return true }
-  is_met = noted.has(position)
-    and not out_of_reach([:restoration(copy marks)], position.reef, position.tides_left).is_empty()
+  is_met = noted.has(position) and cannot_be_restored(position, marks)
   if not is_met {
     var has_a_way_on = false
     for current in Current.all {
@@ -137,6 +136,14 @@ fn confirm(
 
   confirmed.add(position)
   true
+}
+
+// The solver would answer this too, but more slowly. It looks for a shortest way, so it searches
+// again for each length, and it tries the currents that a game would refuse.
+fn cannot_be_restored(position: Position, marks: [Mark]) -> Bool {
+  claim result == is_hopeless(position.reef, marks, position.tides_left)
+
+  not out_of_reach([:restoration(copy marks)], position.reef, position.tides_left).is_empty()
 }
 
 pub fn DeadEnds.crosses(self, game: Game, current: Current) -> Bool {

@@ -73,6 +73,14 @@ pub spec fn Game.accepts(self, current: Current) -> Bool {
   @status() == :playing and @reef().after(current) != @reef()
 }
 
+pub fn Game.accepted_currents(self) -> List<Current> {
+  claim every current: Current { result.has(current) == @accepts(current) }
+
+  if @status() != :playing { return [] }
+  reef = @reef()
+  Current.all.filter(current => reef.after(current) != reef)
+}
+
 pub fn Game.play(edit self, current: Current) -> Bool {
   claim result == old @accepts(current)
   claim if result { @moves == old @moves + [current] } else { identical(self, old self) }

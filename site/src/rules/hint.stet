@@ -1,6 +1,7 @@
 // What to tell a player who asks for help.
 import ./game { Game }
 import ./grid { Current }
+import ./position { position_after }
 import ./solver { first_current_settles, is_hopeless, shortest_way }
 
 pub type Hint = send(Current) | undo(tides: Int)
@@ -52,6 +53,6 @@ pub fn hint_for(game: Game) -> Hint? {
 
 // A shortest way to finish in time, if the player kept only this many of their moves.
 fn way_after(game: Game, kept: Int) -> List<Current>? {
-  reef = game.puzzle.start.after_all(game.moves[..kept])
-  shortest_way(reef, game.puzzle.marks, game.puzzle.tide_limit() - kept)
+  position = position_after(game, kept)
+  shortest_way(position.reef, game.puzzle.marks, position.tides_left)
 }

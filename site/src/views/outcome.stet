@@ -1,8 +1,6 @@
 // What the page says during a game, and once it's over.
 import ../opening
 import ../play
-import ../rules/grid { Current }
-import ../rules/position { position_of }
 import ../rules/puzzle { depth_of }
 import ../rules/session { Notice }
 
@@ -23,9 +21,7 @@ fn advice() -> Text? {
     return "{play.flags.rocks.size.with_noun("rock", "rocks")} can't be reached in time."
   }
 
-  here = position_of(play.game)
-  accepted = Current.all.filter(current => here.after(current) is not none)
-  if accepted == play.crossed { "Every current from here is a dead end." } else { none }
+  if play.is_every_current_crossed { "Every current from here is a dead end." } else { none }
 }
 
 fn wording_of(notice: Notice) -> Text {
