@@ -1,21 +1,13 @@
 // The keyboard's shortcuts.
 import browser
-import widgets/shortcuts { Command, Listener }
+import widgets/shortcuts { Command, Listener, keys_of }
 import ./play
 import ./rules/grid { Current }
 
-pub type Order =
-  | send(Current)
-  | preview(Current)
-  | undo
-  | restart
-  | hint
-  | lookout
-  | tide(Int)
-  | drop_pick
+type Order = send(Current) | preview(Current) | undo | restart | hint | lookout | tide(Int)
 
 // The help shows these, and leaves the rest to be guessed from them.
-pub const listed: List<Command<Order>> = [
+const listed: List<Command<Order>> = [
   Command { id: :send(:left), label: "Current left", keys: "left" },
   Command { id: :send(:up), label: "Current up", keys: "up" },
   Command { id: :send(:down), label: "Current down", keys: "down" },
@@ -25,8 +17,6 @@ pub const listed: List<Command<Order>> = [
   Command { id: :restart, label: "Restart", keys: "r" },
   Command { id: :hint, label: "Hint", keys: "h" },
   Command { id: :lookout, label: "Lookout", keys: "l" },
-  Command { id: :tide(0), label: "Press a tide, by its number", keys: "1" },
-  Command { id: :drop_pick, label: "Drop the pick", keys: "escape" },
 ]
 
 const unlisted: List<Command<Order>> = [
@@ -36,13 +26,26 @@ const unlisted: List<Command<Order>> = [
   Command { id: :undo, label: "Undo", keys: "mod+z" },
 ]
 
-const later_tides: List<Command<Order>> =
-  List.filled_by(8, i => Command { id: :tide(i + 1), label: "Press a tide", keys: "{i + 2}" })
+const tide_digits = ["1", "2", "3", "4", "5", "6", "7", "8", "9"]
+
+const tide_keys: List<Command<Order>> = List.filled_by(tide_digits.size, tide => {
+  Command { id: :tide(tide), label: "Press a tide, by its number", keys: tide_digits[tide] }
+})
+
+// The first number stands for them all. Escape gives no order, since listen_for_escape hears it.
+pub const help_lines: List<Command<Text>> = (listed + tide_keys[..1]).map(help_line)
+  + [Command { id: "escape", label: "Drop the pick", keys: "escape" }]
+
+fn help_line(command: Command<Order>) -> Command<Text> {
+  Command { id: command.keys, label: command.label, keys: command.keys }
+}
 
 var listener = Listener()
 
 pub fn press(event: KeyEvent) {
-  order = @listener.press(event, listed + unlisted + later_tides) else return
+  // The browser doesn't act on the page's own keys, and Escape is one of them.
+  if keys_of(event) == "escape" { event.prevent_default() }
+  order = @listener.press(event, listed + unlisted + tide_keys) else return
 
   // A key that's held a moment too long mustn't spend every tide.
   if event.repeat { return }
@@ -54,7 +57,6 @@ pub fn press(event: KeyEvent) {
     :hint => play.ask_for_hint()
     :lookout => play.toggle_lookout()
     :tide(index) => play.press_tide(index)
-    :drop_pick => {}  // listen_for_escape has heard it already.
   }
 }
 

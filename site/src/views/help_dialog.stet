@@ -39,7 +39,7 @@ pub view HelpDialog(on.close) {
           "Click an arrow, or swipe across the reef. To see what a current would do first, point "
           "at its arrow, or hold your swipe."
         </p>
-        <shortcuts.Sheet commands={keys.listed}/>
+        <shortcuts.Sheet commands={keys.help_lines}/>
         <h3>"Taking out a tide"</h3>
         <p>
           "Press a spent tide to pick it, and again to take it out, even after the game. Later "
