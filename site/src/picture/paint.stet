@@ -5,7 +5,7 @@ import ../rules/reef { Kind }
 
 pub type Pen = CanvasRenderingContext2D
 
-// style.css gives the kinds these same hues.
+// styles/stage.css gives the kinds these same hues.
 table hue_of(kind: Kind) -> Int {
   :brain    => 42
   :staghorn => 352
