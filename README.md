@@ -1,23 +1,33 @@
 # Color the Reef Again
 
-A gentle spreading puzzle, drawn on a canvas. A bleached reef has a few living corals left. Each
-tide you pick a current, and every coral seeds the next bare rock downstream. Cover the reef, and
-bring each kind to its marked depth, before the tides run out.
+This is a gentle spreading puzzle, played on a web page. A bleached reef has a few living corals
+left. Each tide you pick a current, and every coral seeds the next bare rock downstream. You have to
+cover the reef, and bring each kind of coral to its marked depth, before the tides run out. There
+are 24 charted reefs, a daily reef, and wild ones that you can share by their address.
 
-There are 24 charted reefs, a daily reef, and wild ones that you can share by their address.
+## Playing a first game
 
-- **To send a current,** click an arrow, press an arrow key, or swipe across the reef.
-- **To preview one,** point at its arrow, hold your swipe, or hold Shift with the key.
-- **To take a spent tide out,** press it twice in the row of tides, or press its number twice.
-- **Z** undoes, **R** restarts, **H** gives a hint and **L** works the lookout. Your best ways are
-  kept in the browser, and so are your games under way and the dead ends that you've found.
+The game is written in Stet, and needs Node 22.15 or later. Start it from this folder:
 
-It's written in Stet, whose pages are experimental. It has only been tried in Chromium.
+    stet run
 
-    stet run --watch       # serves it on port 8080
-    stet prove             # proves the claims
-    stet test --scripts    # runs the tests, which need Node 22.15 or later, and Chromium
-    stet release           # writes the site to site/dist
+Open http://127.0.0.1:8080/?reef=1, which is First Light. Its brain coral (B) has to get down to 4 m
+and its staghorn (S) to 2 m, and every bare rock (o) has to be covered. Press the arrow keys
+**down**, **left** and **right**, and the reef grows like this:
+
+           at first       down           left           right
+    1 m    . . . o S o    . . . o S o    . . . S S o    . . . S S S
+    2 m    . . . o o o    . . . o S o    . . . S S o    . . . S S S
+    3 m    o B o . . .    o B o . . .    B B o . . .    B B B . . .
+    4 m    o o o . . .    o B o . . .    B B o . . .    B B B . . .
+
+The page then says "Reef restored" and "A pearl, for taking only 3 tides.", and offers the next
+reef.
+
+You can also send a current by clicking its arrow, or by swiping across the reef. To preview one,
+point at its arrow, hold your swipe, or hold Shift with its key. To take a spent tide out, press it
+twice in the row of tides. **Z** undoes, **R** restarts, **H** gives a hint, and **L** works the
+lookout, which flags what you can no longer reach.
 
 ## The rules
 
@@ -58,9 +68,9 @@ The first six are from the owner's brief, SPEC.md. The rest settle what it leave
 
 ### Taking out a tide
 
-- Pressing a spent tide picks it, and pressing the picked one takes it out, during play or after a
-  win or a loss. An unspent tide does nothing. A press is a click, a tap, the tide's number counting
-  from 1, or Enter or Space once Tab has reached it. A held key counts once.
+- Pressing a spent tide picks it in place of any other, and pressing the picked one takes it out,
+  during play or after a win or a loss. An unspent tide does nothing. A press is a click, a tap, the
+  tide's number counting from 1, or Enter or Space once Tab has reached it. A held key counts once.
 - The later currents move up in order, as if that one had never been sent. Any that would now settle
   nothing leaves the row too. Undo then takes back the last tide in the row, and brings none back.
 - Exactly the tides that showed as about to go are removed. The picked one is solid red, each that
@@ -89,8 +99,8 @@ The first six are from the owner's brief, SPEC.md. The rest settle what it leave
   would take back. A position is also found once it accepts at least one current, and all that it
   accepts lead to found dead ends.
 - An arrow is crossed just when its current would be accepted and leads to a found dead end, with
-  the lookout on or off. It can never lead to a win in time, whatever was saved.
-- Flags and crosses are only advice, so a crossed arrow can still be previewed and sent.
+  the lookout on or off. A crossed current can never lead to a win in time, whatever was saved.
+- Flags and crosses are only advice, so play goes on, and a crossed arrow can be previewed and sent.
 
 ### Opening a reef
 
@@ -133,122 +143,103 @@ The first six are from the owner's brief, SPEC.md. The rest settle what it leave
 
 ## What's proved
 
-The proofs are about the rules, and not about the page that uses them. So for all that follows,
-these are only tested:
+Apart from the last, these are about the rules and not about how the page uses them, so read them
+with the next section.
 
-- what each button, key and gesture does, and where the focus is;
-- all that's drawn or worded, and that it follows the game;
-- that the page saves each game, dead end and win under the right reef, and reads it back when that
-  reef is opened.
+- **Tides and puzzles.** Rules 1 to 5 hold for every reef and current, and rules/laws.stet has them
+  by number. Rule 6 is checked whenever a puzzle is made, and a generated one is also searched for a
+  shorter way. No puzzle gets round those checks, and its currents can be played to a pearl.
+- **Games.** Each move is one tide on the reef as it stood. A game has one spare tide, which costs
+  the pearl. Undo takes back one tide, and Restart all. A reef is restored just when no rock is bare
+  and every mark is reached, and a mark is missed just when its row has neither that kind nor a bare
+  rock. A game is stuck just when tides and bare rocks remain but no current would settle one.
+- **Taking out a tide.** Only a press of the picked tide takes one out. That leaves the game of a
+  player who never sent it, with just the tides whose signs said that they'd stay.
+- **Hints.** Any unrestored reef has one. It names and previews an accepted current that begins a
+  shortest way to finish in time, or if there's none, it names the fewest tides to undo.
+- **Advice and previews.** A hint or a refusal's notice is true for as long as it's kept, and a
+  preview foretells just the corals that the tide would add. Every change to the game clears both,
+  and the pick. A hint, a preview and a refusal leave the pick.
+- **Flags and crosses.** Flags, found dead ends and crosses are exactly those that the rules above
+  give. A game that can still be won has no flag, and no crossed current can lead to a win in time,
+  whatever was saved.
+- **The logbook.** A win is logged as it was played, unless there's a shorter one. No lost game is
+  logged, and no other reef's way changes. A logged way counts just if it restores its reef in time.
+- **Saving.** Whatever is saved, the game that opens could have been played on that reef. The text
+  that's made for a game reads back as that game on its own reef, unless it was won, and as a fresh
+  one on any other. Saving a game touches only its own key, which none but the wild reefs share.
+  Saving or forgetting dead ends touches no game, nor the logbook, and reading either writes
+  nothing.
+- **Addresses.** An id names one reef alone. The next reef is the next charted one, and the reef to
+  pick up at is the first that isn't logged.
+- **Sound.** The page asks for no tone while the sound is off, by Stet's experimental model of a
+  page.
 
-REVIEWS.md has the bugs that have been found there.
-
-- **Tides.** Rules 1 to 5 hold for every reef and current. rules/laws.stet words them as the brief
-  does. The ranges themselves, and which way each current runs, are only tested.
-- **Games.** A game starts on its puzzle's reef, and each move is one tide on the reef as it stood.
-  It takes at most one more tide than the puzzle's solution, and using that one costs the pearl.
-  Undo takes back the last tide, and Restart takes back all.
-- **Winning and losing.** A reef is restored just when no rock is bare and each of its marks is
-  reached. A mark is missed just when its row has neither that kind nor a bare rock. A game is stuck
-  just when tides and bare rocks remain but no current would settle one. That every kind on a reef
-  has a mark is only tested.
-- **Taking out a tide.** The earlier tides stay. The later ones follow in order, apart from any that
-  would now settle nothing. The reef is what all the other currents make of the starting reef. You
-  have at least one more tide left than before, so any win that's left is a pearl.
-- **Picks.** A press takes a tide out just when that one is picked. Any other press picks its tide
-  if it's spent, and changes nothing else. Sending a current, Undo, Restart and taking out a tide
-  each drop the pick. A hint, a preview and a refused current leave it. That Escape or opening a
-  reef drops it is only tested.
-- **What's about to go.** Taking out a tide leaves just the currents whose signs said that they'd
-  stay. Only the picked tide has the sign of a pick, and with no pick, every sign says that its tide
-  stays. That the row draws and words each sign is only tested.
-- **Solutions.** A game accepts each current of its puzzle's solution, and they end in a pearl. That
-  rests on the check of rule 6, below.
-- **Hints.** There's one for any reef that isn't restored yet. If it names a current, the game
-  accepts that current, and it begins a shortest way to finish in time. If it says to undo, the reef
-  can't be restored in time from here, and it names the fewest tides to undo so that it can. Asking
-  for a hint previews the current that it names, which then shows whenever you preview no other.
-- **Advice.** A hint, or a notice that a current settles nothing, is true of the reef for as long as
-  it's kept. Sending a current, taking out a tide, Undo and Restart each clear it and the preview.
-  That a refused current gets its notice is only tested.
-- **Previews.** The larvae that a preview expects to settle are just the corals that the tide would
-  add, by rock and by color. The larvae that don't settle are only tested.
-- **The lookout.** While it's on and the game isn't over, it flags just what no sequence of currents
-  can reach in the tides left, apart from a mark that's already missed. Otherwise it flags nothing.
-  Nothing is ever flagged in a game that can still be won. The number of flags and their order are
-  only tested.
-- **Dead ends.** A crossed current is one that the game accepts, and it can't lead to a win in time,
-  whatever was saved. A lost game, a missed mark, a flag and a hint to undo each find the dead ends
-  that the rules name, and play finds no others directly. An arrow is crossed just when it leads to
-  a found dead end, counting a position whose currents all lead to one. That the page looks for dead
-  ends after every change, and what a pearl forgets, are only tested.
-- **Saved dead ends.** Saving or forgetting them never touches a saved game or the logbook, and
-  reading them changes nothing that's saved. Which wild reef keeps them is only tested.
-- **The logbook.** A win is logged just as it was played, unless there's a shorter one. No other
-  reef's way changes, and a lost game isn't logged. So no game makes a record worse, whatever was
-  taken out of it. A logged way counts just if it restores its reef in time, and a real win replaces
-  any other. That wild reefs are left out is only tested, and with no room to save, a win isn't
-  kept.
-- **Saved games.** Whatever is saved, the game that opens is one that could have been played on that
-  reef. Saved currents count just if they fit the tide limit, each settles a rock, and they don't
-  restore the reef. The text that's made for a game reads back as that game on its own reef, unless
-  it was won, and as a fresh game on any other. Saving a game touches neither the logbook nor
-  another reef's game, except that the wild reefs share one place. Reading a game changes nothing
-  that's saved. Which wild reef keeps its game is only tested.
-- **Addresses.** The id in a reef's address names that reef alone. The next reef is the next charted
-  one, and the reef to pick up at is the first that isn't logged. That the page goes there is only
-  tested.
-- **Sound.** The page asks the speaker for no tone while the sound is off. This one is about the
-  page, and rests on Stet's experimental model of one. That turning the sound off hushes the chimes
-  under way is only tested.
-
-The rules that play a current, work out a preview and find a hint always finish, and can't panic
-unless the stack runs out. Reading a reef's id or a saved dead end can't panic either, and the
-lookout's search always finishes. The other proofs don't rule out a hang or a panic.
-
-## What's checked as it runs
-
-- Rule 6. A puzzle is refused unless its own currents restore it, and each of them settles a rock.
-  It's proved that no puzzle gets round that check. The charted reefs are checked at build time.
-- A generated reef is searched as it's made, and dropped if it has a shorter way than its pearl asks
-  for. It's proved that none gets round that check.
+Playing a current, working out a preview and finding a hint always finish, and can't panic unless
+the stack runs out. Reading an id or a saved dead end can't panic, and the lookout's search always
+finishes. The other proofs don't rule out a hang or a panic.
 
 ## What's only tested
 
-- That no charted reef has a shorter way than its pearl asks for. The test searches all 24 in full.
-- That the generator always finds a puzzle, which is tried on 50 seeds.
-- That an address keeps its reef, and that wild and daily reefs differ from each other. dive.tests
-  pins the 24 charted reefs, 35 wild ones and 9 daily ones. One wild and one daily reef are also
-  played in the browser. They use only the calls of `random` that Stet promises to keep the same.
-- That one bad entry costs the logbook no other. It's tried with generated names and JSON.
-- That flags and crosses change nothing else. The game, its hints and its pearl are worked out by
-  code that's given neither, and a test plays to a pearl with both.
-- The flags and the crosses are also compared with slow, plain tellings of their rules, in generated
-  games.
-- The page: its figures and messages, the colors on the canvas, keys, swipes and interrupted
-  gestures, Back and reloads, what's saved, several tabs, full storage, and small windows.
-- That the pictures come back. test/graphics_reset.mjs ends the process of Chromium's emulated GPU,
-  and compares the window with the same game played with no reset.
+- **The page.** Tests cover each button, key and gesture, the focus, which reef opens, and that
+  Escape and opening a reef drop the pick. They read back the words, signs, colors and chimes, and
+  try small windows and a graphics reset.
+- **What's saved when.** They check that the page looks for dead ends after every change, and keeps
+  each game, dead end and win under the right reef. That includes the wild reefs' rules, what a
+  pearl forgets, unreadable logbook entries, several tabs and full storage.
+- **Details of the rules.** These are the kinds' ranges, each current's direction, that a refusal
+  gets its notice, the larvae that don't settle, the flags' number and order, and that flags and
+  crosses change nothing else.
+- **The reefs.** Every kind on a reef has a mark, and no charted reef has a shorter way than its
+  pearl asks for. The generator is tried on 50 seeds, and dive.tests pins 68 addresses to reefs.
 
-The look of the animation isn't tested. The chimes are tested on a fake speaker, so no test hears
-what speaker.stet really plays. The tests' tabs have no back/forward cache, so a page that Back
-wakes from it was only tried by hand. Speed was only measured by hand, in Chromium on a desktop.
-With thousands of dead ends saved, The Cathedral opens in about 0.25 s and a move takes at most
-about 60 ms, or 140 ms for the one that earns its pearl.
+No test judges the animation or hears the real speaker. Waking the page from the browser's cache was
+only tried by hand, and so was speed. With thousands of dead ends saved, The Cathedral opens in
+about 0.25 s on a desktop, and a move takes up to 60 ms, or 140 ms if it earns the pearl.
 
-## The code
+## Known limits
+
+- Stet's pages are experimental, and this one has only been tried in Chromium, with no real phone or
+  screen reader.
+- With no room to save, a win isn't kept, and the page says that it couldn't save.
+- On a narrow phone, a tap on the first unspent tide can press the spent one beside it. A pinch on
+  the reef counts as a swipe, and sends a current.
+- A second Enter on Next reef can land on the next reef's Try again, and forget its lost game.
+- Z, R, H and L do nothing with a Russian keyboard layout, though Ctrl+Z works.
+- With the browser's font at 24 px, The Cathedral needs scrolling in a low window, which the arrow
+  keys can't do, and Reefs scrolls sideways on a phone.
+
+## The code and its tests
 
 | In site/src | What it has |
 |-|-|
-| rules/ | Tides, puzzles, games, hints, previews, flags, dead ends, the generator and the logbook, with no vars or views |
-| atlas/ | The charted reefs, as sketches |
-| picture/ | The drawings, and motion.stet, which trails the game so that it can be animated |
-| views/ | The canvas, the panel and the dialogs |
-| play.stet | The page's state, and all that a player can do to it |
-| saved_games.stet | Games under way, which the browser keeps under "game/" and the reef's id, or "game/wild" |
-| saved_dead_ends.stet | Found dead ends, each kept as a key: "dead-end/", the reef's id, "/" and the position |
+| rules/ | The rules and their claims, with no vars or views |
+| atlas/, dive.stet | The charted reefs as sketches, and the ids of all three kinds of reef |
+| opening.stet | The address and the history, and every way that a reef gets opened |
+| play.stet | The page's state, all that a player can do to it, and what follows each change |
+| saving.stet | The rule on which wild reef may save its game and dead ends |
+| saved_games.stet | Games under way, kept under "game/" and the reef's id, or "game/wild" |
+| saved_dead_ends.stet | Dead ends, each kept as a key: "dead-end/", the reef's id, "/" and the position |
+| saved_logbook.stet | The best ways, kept under "logbook" |
+| views/, keys.stet | The canvas, the panel, the dialogs and the keys, whose styles are in site/styles |
+| picture/, sound.stet | The drawings, their motion and the chimes |
+| tests/ | The page's tests, with a file for each topic. Other tests lie beside their modules |
 
-It uses Stet's look, icons, dialogs, tooltips and shortcuts. It leaves out three parts that might
-have fitted. extra/undo keeps old values, where a game is only a list of moves to shorten.
+These commands check the game and build it. The tests need `chromium` on the PATH, or CHROME_PATH.
+
+    stet prove                           # proves the claims
+    stet test --scripts                  # runs every test, which takes some minutes
+    stet test site/src/tests/help.tests  # runs one file's tests
+    stet release                         # writes the site to site/dist
+
+The one script, test/graphics_reset.mjs, resets Chromium's emulated GPU under a game, and compares
+the window with the same game played with no reset. It takes about a minute, and runs alone like
+this:
+
+    stet build
+    SITE=site/tmp/site test/graphics_reset.mjs
+
+The page uses Stet's look, icons, dialogs, tooltips and shortcuts. It leaves out three parts that
+might have fitted. extra/undo keeps old values, where a game is only a list of moves to shorten.
 extra/gestures pans and zooms, where a swipe needs only its direction from where it began. Toasts
 would cover the reef, so advice has a line of its own under the currents.
