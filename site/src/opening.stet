@@ -8,26 +8,26 @@ import ./saved_logbook
 
 fn address_of(place: Dive) -> Href { "?reef={place.id()}" }
 
-live named_dive = Dive.parse(router.query("reef") else "")
-
 pub fn todays_dive() -> Dive {
   :daily(time.date(Clock.now() + 1m * Window.utc_offset_minutes()))
 }
 
-// This starts as the page loads, and again whenever the address names another reef.
-task follow_address {
-  restart on @named_dive
+live named_dive = Dive.parse(router.query("reef") else "")
 
-  place = @named_dive else {
-    // Left as it is, the address would mean another reef once this one is restored, and Back would
-    // miss it. Naming the reef starts this task again.
-    router.replace(address_of(first_unrestored(saved_logbook.value) else todays_dive()))
-    return
-  }
+// Only the address that the page loads at can name no reef, since follow_address rewrites that.
+var first_dive = @named_dive else first_unrestored(saved_logbook.value) else todays_dive()
+live wanted = @named_dive else @first_dive
+
+// This starts before the page is first drawn, and again whenever the address names another reef.
+task follow_address {
+  restart on @wanted
+
+  // An address that names no reef means another one once this is restored, so Back would miss it.
+  if @named_dive is none { router.replace(address_of(@wanted)) }
 
   // Back and Forward may stay on one reef, since the history can have it twice.
   loop {
-    play.open(place)
+    play.open(@wanted)
     await Window.wait_for(["popstate"])
   }
 }

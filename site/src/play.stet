@@ -23,7 +23,7 @@ live lookout =
 
 pub live is_lookout_on = @lookout.value
 
-// opening.stet opens a reef as the page loads, so these first values never show.
+// opening.stet opens a reef before the page is first drawn, so these first values never show.
 pub var dive = Dive.charted(0)
 pub var chart = @dive.chart()
 var session = Session(Game(@chart.puzzle))
