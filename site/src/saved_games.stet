@@ -1,7 +1,7 @@
 // Games under way, as the browser keeps them. Each charted and daily reef has a key of its own, so
 // neither a bad entry nor another tab's save can cost it its game. The wild reefs share one. A game
-// is only read as its reef opens, so no tab changes what another is showing. saving.stet
-// decides which games are saved.
+// is only read as its reef opens, so no tab changes what another is showing. saving.stet decides
+// which games are saved.
 import json { Json }
 import ./dive { Dive, ids_read_back }
 import ./rules/game { Game }

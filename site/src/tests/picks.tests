@@ -225,7 +225,7 @@ test "Undo, a reload and opening a reef each drop the pick, even if it's the sam
   expect moves(tab).starts_with("up") and picked(tab) == ""
 }
 
-test "a pick in one tab doesn't touch another's game, and a tide that's taken out is the latest change" {
+test "a pick doesn't touch another tab's game, and a tide that's taken out is the latest change" {
   set_time_limit(120s)
   (first, second) = (open_page("/?reef=4"), open_page("/?reef=4"))
   send(first, "up left")
